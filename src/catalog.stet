@@ -1,0 +1,126 @@
+// Reads the input, which lists each group's items.
+//
+//     # A comment
+//     Free: Boards, Comments
+//     Pro: Boards, "Import, export"
+//       Timeline
+//     : An item in no group
+import bitset { BitSet }
+import scan
+import unicode
+
+// `groups` holds positions in the catalog's list of groups.
+pub data Item { name: Text, groups: BitSet }
+
+// Groups and items are in the order in which they were first mentioned.
+pub data Catalog { groups: List<Text>, items: List<Item> }
+
+pub table Problem | message: Str {
+  not_utf8        | "this isn't UTF-8 text"
+  missing_colon   | "expected a group's name and a colon, as in Free: Boards, Comments"
+  no_group_above  | "an indented line lists more items for the group above, but there's none"
+  unclosed_quote  | "a quotation mark is never closed"
+  after_quote     | "there's more text after a closing quotation mark"
+  blank_name      | "a name is blank"
+  unprintable     | "a name holds a control character"
+  empty_group     | "this group has no items"
+  no_items        | "there are no items to draw"
+}
+
+pub data InputError { problem: Problem, line: Int? = none }
+
+pub fn InputError.message(self) -> Text {
+  if @line is some(line) { "line {line}: {@problem.message}" } else { @problem.message }
+}
+
+pub fn parse(input: [u8]) -> Catalog {
+  var reader = Reader {}, line_number = 0
+  for line in (input.strip_prefix("\u{feff}") else input).split('\n') {
+    line_number += 1
+    reader.read_line(line, line_number) catch problem {
+      fail InputError { problem, line: line_number }
+    }
+  }
+
+  reader.finish()
+}
+
+// Returns a name as it's drawn and compared, so that two spellings that look alike are one name.
+pub fn tidy_name(text: Str) -> Text {
+  name = unicode.nfc(unicode.words(text).join(" "))
+  if name.is_empty() { fail Problem.blank_name }
+  if name.chars.any(is_unprintable) { fail Problem.unprintable }
+  name
+}
+
+// Returns true for control characters, and for the two others that XML can't hold.
+fn is_unprintable(c: Char) -> Bool {
+  c is '\u{0}'..='\u{1f}' | '\u{7f}'..='\u{9f}' | '\u{fffe}' | '\u{ffff}'
+}
+
+data Group { id: Size, first_line: Int }
+
+// Where the items that are being listed belong.
+type Heading = in_group(Size) | ungrouped
+
+type Reader {
+  groups: Map<Text, Group> = Map(),
+  items: Map<Text, BitSet> = Map(),
+  heading: Heading? = none,
+}
+
+fn Reader.read_line(edit self, bytes: [u8], line_number: Int) {
+  line = bytes.utf8() else fail Problem.not_utf8
+  content = unicode.trim(line)
+  if content.is_empty() or content.starts_with("#") { return }
+
+  var scanner = scan.new(content)
+  is_indented = not line.starts_with(content)
+  if not is_indented { @heading = @read_heading(edit scanner, line_number) }
+  heading = @heading else fail Problem.no_group_above
+
+  while not scanner.is_at_end() {
+    name = read_name(edit scanner, ',')
+    edit groups = @items.get_or_insert(name, BitSet.new())
+    if heading is :in_group(id) { groups.add(id) }
+    _ = scanner.eat(",")
+  }
+}
+
+fn Reader.read_heading(edit self, edit scanner: scan.Scanner, line_number: Int) -> Heading {
+  if scanner.eat(":") { return :ungrouped }
+  name = read_name(edit scanner, ':')
+  if not scanner.eat(":") { fail Problem.missing_colon }
+  new_group = Group { id: @groups.size, first_line: line_number }
+  :in_group(@groups.get_or_insert(name, new_group).id)
+}
+
+// Reads as far as `separator` or the end. Inside quotation marks, two of them stand for one.
+fn read_name(edit scanner: scan.Scanner, separator: Ascii) -> Text {
+  _ = scanner.eat_chars_while(c => c.is_space())
+  if not scanner.eat("\"") { return tidy_name(scanner.eat_until(separator)) }
+
+  var name = ""
+  loop {
+    name.add(scanner.eat_until('"'))
+    if not scanner.eat("\"") { fail Problem.unclosed_quote }
+    if not scanner.eat("\"") { break }
+    name.push('"')
+  }
+
+  if not unicode.trim(scanner.eat_until(separator)).is_empty() { fail Problem.after_quote }
+  tidy_name(name)
+}
+
+fn Reader.finish(self) -> Catalog {
+  var used = BitSet.new()
+  for _, groups in @items { used.add_all(groups) }
+  for _, group in @groups {
+    if not used.has(group.id) {
+      fail InputError { problem: :empty_group, line: group.first_line }
+    }
+  }
+
+  if @items.is_empty() { fail InputError { problem: :no_items } }
+  Catalog { groups: @groups.keys(), items: @items.map((name, groups) => Item { name, groups }) }
+}

@@ -1,0 +1,54 @@
+// Returns each item with the names of its groups, as in "a<X Y>".
+fn summary(input: Str) -> List<Text> {
+  catalog = parse(input)
+  catalog.items.map(item => {
+    groups = item.groups.list().map(id => catalog.groups[id]).join(" ")
+    "{item.name}<{groups}>"
+  })
+}
+
+test "an item that several groups list is one item" {
+  expect summary("X: a, b\nY: b, c, b\n") == ["a<X>", "b<X Y>", "c<Y>"]
+}
+
+test "a group can go on over indented lines, and can be named again" {
+  expect summary("X:\n  a, b,\n\tAt 9:30\nY: a\nX: d") == ["a<X Y>", "b<X>", "At 9:30<X>", "d<X>"]
+}
+
+test "a bare colon lists items without putting them in a group" {
+  expect summary("X: a\n: b, a\n  c") == ["a<X>", "b<>", "c<>"]
+}
+
+test "comments, blank lines, CR LF and a byte-order mark are ignored" {
+  expect summary("\u{feff}# plans\r\nX: C#\r\n\r\n  # more\r\n  b\r\n") == ["C#<X>", "b<X>"]
+}
+
+test "quotation marks protect commas, colons and each other" {
+  expect summary(`"X: 1" : "a, b" , "say ""hi""", 5" disk`)
+    == ["a, b<X: 1>", `say "hi"<X: 1>`, `5" disk<X: 1>`]
+}
+
+test "names that look alike are the same name, but case matters" {
+  expect summary("X: caf\u{e9}  bar\nY: cafe\u{301}\u{a0}bar, Caf\u{e9} bar")
+    == ["caf\u{e9} bar<X Y>", "Caf\u{e9} bar<Y>"]
+}
+
+test "a mistake is reported with its line" {
+  expect parse("X: a\nY b") fails InputError { problem: :missing_colon, line: 2 }
+  expect parse("  a") fails InputError { problem: :no_group_above, line: 1 }
+  expect parse("X: \"a") fails InputError { problem: :unclosed_quote, line: 1 }
+  expect parse("X: \"a\" b") fails InputError { problem: :after_quote, line: 1 }
+  expect parse("X: a,, b") fails InputError { problem: :blank_name, line: 1 }
+  expect parse("X: a\u{1b}") fails InputError { problem: :unprintable, line: 1 }
+  expect parse("X: a\n\nY:\nZ: a") fails InputError { problem: :empty_group, line: 3 }
+  expect parse(concat(["X: a\n", [0xff]])) fails InputError { problem: :not_utf8, line: 2 }
+  expect parse("# nothing\n") fails InputError { problem: :no_items, line: none }
+}
+
+test "damaged input is read or refused, and never crashes" (position: u8, new_byte: u8?) {
+  var input = copy "# c\n\"X:\": a, \"b,\"\"\"\n  c\n: d\n".bytes
+  index = Int(position) % input.size
+  if new_byte is some(byte) { input[index] = byte } else { input.truncate(index) }
+  catalog = parse(input) catch _ { return }
+  expect catalog.items.all(item => not item.name.is_blank())
+}
