@@ -9,8 +9,8 @@ import bitset { BitSet }
 import scan
 import unicode
 
-// `groups` holds positions in the catalog's list of groups.
-pub data Item { name: Text, groups: BitSet }
+// `groups` holds positions in the catalog's list of groups, in ascending order.
+pub data Item { name: Text, groups: List<Size> }
 
 // Groups and items are in the order in which they were first mentioned.
 pub data Catalog { groups: List<Text>, items: List<Item> }
@@ -122,5 +122,8 @@ fn Reader.finish(self) -> Catalog {
   }
 
   if @items.is_empty() { fail InputError { problem: :no_items } }
-  Catalog { groups: @groups.keys(), items: @items.map((name, groups) => Item { name, groups }) }
+  Catalog {
+    groups: @groups.keys(),
+    items: @items.map((name, groups) => Item { name, groups: groups.list() }),
+  }
 }

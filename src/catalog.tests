@@ -2,7 +2,7 @@
 fn summary(input: Str) -> List<Text> {
   catalog = parse(input)
   catalog.items.map(item => {
-    groups = item.groups.list().map(id => catalog.groups[id]).join(" ")
+    groups = item.groups.map(id => catalog.groups[id]).join(" ")
     "{item.name}<{groups}>"
   })
 }
