@@ -1,0 +1,35 @@
+test "a long name wraps at its spaces, and a long word is kept whole" {
+  expect caption("Boards", :item).lines == ["Boards"]
+  expect caption("Single sign-on with automatic provisioning", :item).lines
+    == ["Single sign-on with", "automatic provisioning"]
+
+  word = caption("W".repeat(40), :item)
+  expect word.lines.size == 1 and word.extent.width >= 40 * 13
+}
+
+test "wide characters get more room, and accents none" {
+  expect text_width("日本語", :item) >= 3 * 13
+  expect text_width("q\u{301}", :item) == text_width("q", :item)
+}
+
+test "a few items make one column, and many make a squarish block" {
+  expect block(["a", "b", "c"]).cards.all(card => card.rect.left == 0)
+
+  extent = block(List.filled_by(200, n => "Feature {n}")).extent
+  expect extent.height <= extent.width <= 2 * extent.height
+}
+
+test "cards hold their names, stay in their block and don't overlap" (word_counts: List<u8>) {
+  names = word_counts.map(count => "a" + " word".repeat(Int(count) % 20))
+  Block { cards, extent } = block(names)
+  expect cards.map(card => card.caption.lines.join(" ")) == names
+  for index, card in cards {
+    rect = card.rect
+    expect rect.width >= card.caption.extent.width and rect.height >= card.caption.extent.height
+    expect rect.left >= 0 and rect.right() <= extent.width
+    expect rect.top >= 0 and rect.bottom() <= extent.height
+    expect cards[..index].all(
+      other => other.rect.right() < rect.left or other.rect.bottom() < rect.top
+    )
+  }
+}
