@@ -1,0 +1,98 @@
+// Works out which groups overlap, and which contain others.
+import bitset { BitSet }
+
+// In these rules, `memberships` has the groups of each cluster.
+pub spec fn share_an_item(memberships: [BitSet], a: Int, b: Int) -> Bool {
+  any groups in memberships { groups.has(a) and groups.has(b) }
+}
+
+spec fn is_subset(memberships: [BitSet], inner: Int, outer: Int) -> Bool {
+  every groups in memberships {
+    if groups.has(inner) { groups.has(outer) }
+  }
+}
+
+// Of two groups with the same items, the one that was named first goes outside.
+pub spec fn goes_inside(memberships: [BitSet], inner: Int, outer: Int) -> Bool {
+  is_subset(memberships, inner, outer)
+    and (outer < inner or not is_subset(memberships, outer, inner))
+}
+
+pub type Relations {
+  pub readonly memberships: List<BitSet>,
+  pub readonly overlapping: List<BitSet>,  // for each group, those that it shares an item with
+  pub readonly containers: List<BitSet>,   // for each group, those that it goes inside
+  pub readonly outer_first: List<Size>,    // the groups, each after all of its containers
+}
+  claim @containers.size == @overlapping.size
+  claim every a in 0..@overlapping.size {
+    every b in 0..@overlapping.size {
+      @overlapping[a].has(b) == share_an_item(@memberships, a, b)
+        and @containers[a].has(b) == goes_inside(@memberships, a, b)
+    }
+  }
+
+pub fn Relations.of(memberships: [BitSet], group_count: Size) -> Relations {
+  claim identical(result.memberships, memberships) and result.group_count() == group_count
+
+  overlapping = List.filled_by(group_count, group => overlapping_with(memberships, group))
+  supersets = List.filled_by(group_count, group => supersets_of(memberships, group, group_count))
+  containers = List.filled_by(group_count, group => containers_of(supersets, group))
+
+  // A container is in more clusters than what it contains, or in as many and was named first.
+  outer_first = List
+    .filled_by(group_count, group => Size(group))
+    .sorted_by(group => -memberships.count(groups => groups.has(group)))
+  Relations { memberships, overlapping, containers, outer_first }
+}
+
+pub fn Relations.group_count(self) -> Size { @overlapping.size }
+
+fn overlapping_with(memberships: [BitSet], group: Int) -> BitSet {
+  claim every other: Int {
+    result.has(other) == share_an_item(memberships, group, other)
+  }
+
+  var found = BitSet.new()
+  for at, groups in memberships {
+    invariant every other: Int {
+      found.has(other) == share_an_item(memberships[..at], group, other)
+    }
+
+    if groups.has(group) { found.add_all(groups) }
+  }
+
+  found
+}
+
+// Returns the groups that have all of this one's items, including itself.
+fn supersets_of(memberships: [BitSet], group: Int, group_count: Size) -> BitSet {
+  claim every other in 0..group_count { result.has(other) == is_subset(memberships, group, other) }
+
+  var found = BitSet.new().complement(group_count)
+  for at, groups in memberships {
+    invariant every other in 0..group_count {
+      found.has(other) == is_subset(memberships[..at], group, other)
+    }
+
+    if groups.has(group) { found.retain_all(groups) }
+  }
+
+  found
+}
+
+fn containers_of(supersets: [BitSet], group: Size) -> BitSet {
+  claim every other in 0..supersets.size {
+    result.has(other)
+      == (supersets[group].has(other) and (other < group or not supersets[other].has(group)))
+  }
+
+  var found = BitSet.new()
+  for other in 0..supersets.size {
+    if supersets[group].has(other) and (other < group or not supersets[other].has(group)) {
+      found.add(other)
+    }
+  }
+
+  found
+}
