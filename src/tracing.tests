@@ -1,0 +1,49 @@
+import bitset { BitSet }
+import ./grid { Grid }
+import ./relations { Relations }
+
+// Traces the cells that are marked with #.
+fn borders_of(rows: [Str]) -> List<Border> {
+  occupants: List<Size?> =
+    rows.join("").bytes.map(mark => if mark == '#' { some(Size(0)) } else { none })
+  relations = Relations.of([BitSet.of([0])], 1)
+  trace(Territory.new(relations, Grid { columns: rows[0].size, rows: rows.size, occupants }))
+}
+
+fn length(edge: Edge) -> Int {
+  (edge.last.x - edge.first.x + edge.last.y - edge.first.y).abs() + 1
+}
+
+fn shapes(rows: [Str]) -> List<Text> {
+  borders_of(rows)
+    .map(border => border.edges.map(edge => "{edge.side.name} {length(edge)}").join(", "))
+}
+
+test "a border goes clockwise, with one edge for each straight stretch" {
+  expect shapes(["###", "###"]) == ["top 3, right 2, bottom 3, left 2"]
+  expect shapes([".#", "##"]) == ["top 1, right 2, bottom 2, left 1, top 1, left 1"]
+}
+
+test "cells that touch only at a corner are separate patches" {
+  expect shapes(["#.", ".#"]) == List.filled(2, "top 1, right 1, bottom 1, left 1")
+}
+
+test "every side between a member and an outsider is traced once, in any shape of 3 by 3" {
+  for mask in 0..512 {
+    rows = List.filled_by(
+      3,
+      y => List
+        .filled_by(3, x => if ((mask >> (3 * y + x)) & 1) == 1 { "#" } else { "." })
+        .join(""),
+    )
+    var walls = 0
+    for y, row in rows {
+      for x, mark in row.bytes {
+        if mark != '#' { continue }
+        walls += Side.all.count(side => rows.get(y + side.dy)?.get(x + side.dx) != '#')
+      }
+    }
+
+    expect borders_of(rows.map(row => row[..])).sum(border => border.edges.sum(length)) == walls
+  }
+}
