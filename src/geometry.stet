@@ -13,6 +13,11 @@ pub fn Rect.bottom(self) -> Int { @top + @height }
 
 pub fn Rect.moved(self, by: Point) -> Rect { Rect { ..self, left: @left + by.x, top: @top + by.y } }
 
+// Returns the top left corner of something of this size that's in the middle.
+pub fn Rect.centering(self, extent: Extent) -> Point {
+  Point { x: @left + (@width - extent.width) / 2, y: @top + (@height - extent.height) / 2 }
+}
+
 // In clockwise order, each with the step that leads out through it.
 pub table Side | dx: Int | dy: Int {
   top          | 0       | -1
@@ -27,3 +32,8 @@ pub fn Side.is_horizontal(self) -> Bool { self is :top | :bottom }
 
 // Returns the neighboring cell on that side.
 pub fn Point.beyond(self, side: Side) -> Point { Point { x: @x + side.dx, y: @y + side.dy } }
+
+// Moves toward a point that's straight across, up or down from this one.
+pub fn Point.toward(self, target: Point, distance: Int) -> Point {
+  Point { x: @x + (target.x - @x).sign() * distance, y: @y + (target.y - @y).sign() * distance }
+}

@@ -1,54 +1,129 @@
-// Turns a grid of clusters into positions in pixels.
+// Turns a grid of clusters into outlines and positions, in pixels.
 import ./content { Content }
-import ./geometry { Extent, Point }
+import ./geometry { Extent, Point, Rect }
 import ./grid { Grid }
+import ./territory { Territory }
+import ./tracing { Border }
+import ./tracks { Tracks }
 
-// The space around a block of cards.
-const block_margin = 8
+pub const stroke_width = 2
+
+// The space between a block of cards, or a tag, and the nearest lane beside it.
+const margin = 8
+
+// If these differed by much more, a sharp corner could cut across a round one in the next lane.
+const min_radius = 5
+const max_radius = 16
+
+// Between two straight lines that would meet at `point`.
+pub data Corner { point: Point, radius: Int, turns_right: Bool }
+
+// One patch of a group. Its corners go clockwise, and its tag, which shows the name, is on its
+// line.
+pub data Outline { group: Size, corners: List<Corner>, tag: Rect }
 
 pub data Layout {
   extent: Extent,
-  blocks: List<Point>,  // the top left corner of each cluster's block
-}
-
-// A row or a column of the grid. It's as large as the largest thing in it.
-data Track { start: Int = 0, room: Int = 0 }
-
-fn Track.end(self) -> Int { @start + @room }
-fn Track.make_room(edit self, size: Int) { @room = max(@room, size) }
-
-// Returns where something of this size starts, if it's centered.
-fn Track.center(self, size: Int) -> Int { @start + (@room - size) / 2 }
-
-// Puts the tracks one after another, and returns their total size.
-fn line_up(edit tracks: [Track]) -> Int {
-  var position = 0
-  for edit track in tracks {
-    track.start = position
-    position = track.end()
-  }
-
-  position
+  blocks: List<Point>,      // the top left corner of each cluster's block
+  outlines: List<Outline>,  // containers come before what they contain
 }
 
 pub fn Layout.of(content: Content, placement: Grid) -> Layout {
-  grid = placement.with_gutters()
-  var columns = List.filled(grid.columns, Track {}), rows = List.filled(grid.rows, Track {})
+  territory = Territory.new(content.relations, placement.with_gutters())
+  grid = territory.grid
+  var tracks = Tracks.new(grid.columns, grid.rows)
   for index, occupant in grid.occupants {
     cluster = occupant else continue
     Extent { width, height } = content.blocks[cluster].extent
-    columns[grid.cell(index).x].make_room(width + 2 * block_margin)
-    rows[grid.cell(index).y].make_room(height + 2 * block_margin)
+    tracks.make_room(grid.cell(index), Extent {
+      width: width + 2 * margin,
+      height: height + 2 * margin,
+    })
   }
 
-  extent = Extent { width: line_up(edit columns), height: line_up(edit rows) }
+  // Containers are traced first, so they get the outer lanes.
+  var routes = List<Route>()
+  for border in take tracing.trace(territory) {
+    tag = content.tags[border.group].extent
+    routes.push(find_lanes(edit tracks, grid, border, tag))
+  }
+
+  extent = tracks.line_up()
   var blocks = List.filled(content.blocks.size, Point { x: 0, y: 0 })
   for index, occupant in grid.occupants {
     cluster = occupant else continue
-    Extent { width, height } = content.blocks[cluster].extent
-    Point { x, y } = grid.cell(index)
-    blocks[cluster] = Point { x: columns[x].center(width), y: rows[y].center(height) }
+    blocks[cluster] = tracks.room(grid.cell(index)).centering(content.blocks[cluster].extent)
   }
 
-  Layout { extent, blocks }
+  Layout { extent, blocks, outlines: routes.map(route => route.outline(tracks)) }
+}
+
+// A border that has its lanes. `depths` has one number for each of its edges.
+data Route { border: Border, depths: List<Int>, tag: Extent, tag_place: TagPlace }
+
+// The tag goes on this edge, above this cell.
+data TagPlace { edge: Int, cell: Point }
+
+fn find_lanes(edit tracks: Tracks, grid: Grid, take border: Border, tag: Extent) -> Route {
+  tag_place = place_tag(grid, border)
+  tracks.make_room(tag_place.cell, Extent { width: tag.width + 2 * margin, height: 0 })
+
+  // The tag's edge takes a lane as thick as the tag, so no other outline can run behind it.
+  var depths = List<Int>()
+  for index, edge in border.edges {
+    depths.push(
+      tracks.add_edge(edge, if index == tag_place.edge { tag.height } else { stroke_width })
+    )
+  }
+
+  Route { border, depths, tag, tag_place }
+}
+
+// Prefers the first place along the top that's directly above a cluster.
+fn place_tag(grid: Grid, border: Border) -> TagPlace {
+  for index, edge in border.edges {
+    if edge.side != :top { continue }
+    for x in edge.first.x..=edge.last.x {
+      cell = Point { x, y: edge.first.y }
+      if grid.occupant(cell) is not none { return TagPlace { edge: index, cell } }
+    }
+  }
+
+  TagPlace { edge: 0, cell: border.edges[0].first }
+}
+
+fn Route.outline(self, tracks: Tracks) -> Outline {
+  edges = @border.edges
+  count = edges.size
+  lines = List.filled_by(count, i => tracks.inset(edges[i].first, edges[i].side, @depths[i]))
+
+  // An edge runs from the line before it to the line after it.
+  lengths =
+    List.filled_by(count, i => (lines[(i + 1) % count] - lines[(i + count - 1) % count]).abs())
+  corners = List.filled_by(count, i => {
+    previous = (i + count - 1) % count
+    (x, y) = if edges[i].side.is_horizontal() {
+      (lines[previous], lines[i])
+    } else {
+      (lines[i], lines[previous])
+    }
+
+    turns_right = edges[i].side == edges[previous].side.clockwise()
+    ideal = ideal_radius(min(@depths[previous], @depths[i]), turns_right)
+    Corner {
+      point: Point { x, y },
+      radius: min(ideal, min(lengths[previous], lengths[i]) / 2),
+      turns_right,
+    }
+  })
+
+  left = tracks.room(@tag_place.cell).left + margin
+  top = lines[@tag_place.edge] - @tag.height / 2
+  Outline { group: @border.group, corners, tag: Rect.at(Point { x: left, y: top }, @tag) }
+}
+
+// The lane on the outside of a bend curves more widely, so that neighbors look concentric.
+fn ideal_radius(depth: Int, turns_right: Bool) -> Int {
+  radius = if turns_right { max_radius + min_radius - depth } else { min_radius + depth }
+  radius.clamp(min_radius, max_radius)
 }

@@ -2,11 +2,19 @@
 import markup
 import ./content { Content }
 import ./geometry { Point, Rect }
-import ./layout { Layout }
+import ./layout { Corner, Layout, Outline, stroke_width }
 import ./lettering { Caption, Card, Style }
 
 const margin = 20
 const title_gap = 12
+
+// Each is dark enough for a white name. Groups take them in turn, and later rounds are dashed.
+const colors: List<Text> = [
+  "#1f66c1", "#c94f0c", "#1a8547", "#a62fa8", "#c4203f", "#08808f",
+  "#8f6d00", "#5b46c9", "#5c7a12", "#7d4a2d", "#c92f80", "#4a5568",
+]
+
+const dashes: List<Text> = ["none", "9 4", "3 3"]
 
 pub fn render(content: Content, layout: Layout, title: Str?) -> Text {
   var heading: Html = "", width = layout.extent.width, top = 0
@@ -18,6 +26,9 @@ pub fn render(content: Content, layout: Layout, title: Str?) -> Text {
     heading = "<g class='title' font-weight='bold'>{text(caption, rect, :title)}</g>\n"
   }
 
+  // All tints go below all lines, so that no line is dulled by another group's tint.
+  tints = layout.outlines.map(tint)
+  patches = layout.outlines.map(outline => patch(outline, content.tags[outline.group]))
   var cards = List<Html>()
   for cluster, block in content.blocks {
     for card in block.cards { cards.push(item(card, layout.blocks[cluster])) }
@@ -34,10 +45,40 @@ pub fn render(content: Content, layout: Layout, title: Str?) -> Text {
   document: Html = """
     <svg xmlns='http://www.w3.org/2000/svg' width='{page.width}' height='{page.height}' viewBox='{page.left} {page.top} {page.width} {page.height}' font-family='Arial, Helvetica, Liberation Sans, sans-serif' text-anchor='middle' fill='#1f2430'>
     <rect x='{page.left}' y='{page.top}' width='{page.width}' height='{page.height}' fill='#fff'/>
-    {heading}{cards}</svg>
+    {heading}{tints}{patches}{cards}</svg>
 
     """
   document.xml()
+}
+
+fn color(group: Size) -> Str { colors[group % colors.size] }
+
+fn tint(outline: Outline) -> Html {
+  "<path class='tint' d='{path(outline.corners)}' fill='{color(outline.group)}' fill-opacity='0.08'/>\n"
+}
+
+fn patch(outline: Outline, name: Caption) -> Html {
+  Outline { group, corners, tag } = outline
+  dash = dashes[group / colors.size % dashes.size]
+  line: Html = "<path d='{path(corners)}' fill='none' stroke='{color(group)}' stroke-width='{stroke_width}' stroke-dasharray='{dash}'/>"
+  shape: Html = "<rect x='{tag.left}' y='{tag.top}' width='{tag.width}' height='{tag.height}' rx='10' fill='{color(group)}'/>"
+  "<g class='patch' fill='#fff' font-weight='bold'>{line}{shape}{text(name, tag, :group)}</g>\n"
+}
+
+// Each corner is a straight line to where its curve starts, and then a quarter of a circle.
+fn path(corners: [Corner]) -> Text {
+  var commands = ""
+  for index, corner in corners {
+    Corner { point, radius, turns_right } = corner
+    from = point.toward(corners[(index + corners.size - 1) % corners.size].point, radius)
+    to = point.toward(corners[(index + 1) % corners.size].point, radius)
+    commands.add(if index == 0 { "M" } else { "L" })
+    commands.add(
+      " {from.x} {from.y} A {radius} {radius} 0 0 {if turns_right { 1 } else { 0 }} {to.x} {to.y} "
+    )
+  }
+
+  commands + "Z"
 }
 
 fn item(card: Card, block_corner: Point) -> Html {

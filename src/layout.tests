@@ -1,0 +1,22 @@
+import ./catalog
+
+fn layout_of(input: Str) -> Layout {
+  content = Content.of(catalog.parse(input))
+  Layout.of(content, Grid.in_order(content.clusters.size))
+}
+
+test "the second of two groups on one border is a lane further in, with tighter corners" {
+  [outer, inner] = layout_of("X: a\nY: a").outlines else panic("there are two groups")
+  expect outer.group == 0 and inner.group == 1
+  (far, near) = (outer.corners[2], inner.corners[2])
+  expect near.point == Point { x: far.point.x - 6, y: far.point.y - 6 }
+  expect near.radius == far.radius - 6
+}
+
+test "tags are stacked, each on its own line, and a long one widens its column" {
+  [outer, inner] =
+    layout_of("X: a\nA much longer name: a").outlines else panic("there are two groups")
+  expect outer.tag.bottom() < inner.tag.top
+  expect inner.tag.top + inner.tag.height / 2 == inner.corners[0].point.y
+  expect inner.corners[0].point.x < inner.tag.left and inner.tag.right() < inner.corners[1].point.x
+}
