@@ -8,6 +8,8 @@ pub fn Rect.at(corner: Point, extent: Extent) -> Rect {
   Rect { left: corner.x, top: corner.y, width: extent.width, height: extent.height }
 }
 
+pub fn Rect.of_cell(cell: Point) -> Rect { Rect { left: cell.x, top: cell.y, width: 1, height: 1 } }
+
 pub fn Rect.right(self) -> Int { @left + @width }
 pub fn Rect.bottom(self) -> Int { @top + @height }
 

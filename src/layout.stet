@@ -2,7 +2,7 @@
 import ./content { Content }
 import ./geometry { Extent, Point, Rect }
 import ./grid { Grid }
-import ./territory { Territory }
+import ./growth
 import ./tracing { Border }
 import ./tracks { Tracks }
 
@@ -29,7 +29,7 @@ pub data Layout {
 }
 
 pub fn Layout.of(content: Content, placement: Grid) -> Layout {
-  territory = Territory.new(content.relations, placement.with_gutters())
+  territory = growth.grow(content.relations, placement)
   grid = territory.grid
   var tracks = Tracks.new(grid.columns, grid.rows)
   for index, occupant in grid.occupants {

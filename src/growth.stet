@@ -1,0 +1,32 @@
+// Grows a region for each group, from the cells of its clusters.
+import ./geometry { Point, Rect }
+import ./grid { Grid }
+import ./regions { Regions }
+import ./relations { Relations }
+import ./territory { Territory }
+
+// A region can only go where its containers have been, so each stage takes containers first.
+pub fn grow(relations: Relations, placement: Grid) -> Territory {
+  var regions = Regions.new(Territory.new(relations, placement.with_gutters()))
+  for group in relations.outer_first { link_neighbors(edit regions, group) }
+  regions.into_territory()
+}
+
+// Takes the gutter between each two members that are side by side.
+fn link_neighbors(edit regions: Regions, group: Size) {
+  for member in copy regions.cells(group) {
+    (left, above) = (member.beyond(:left), member.beyond(:top))
+    if regions.holds(group, left.beyond(:left)) { regions.add(group, Rect.of_cell(left)) }
+    if not regions.holds(group, above.beyond(:top)) { continue }
+
+    // Among four members, the crossing has to go first, or the last gutter would close a ring.
+    crossing = above.beyond(:left)
+    if [left, crossing.beyond(:left), crossing.beyond(:top)].all(
+      cell => regions.holds(group, cell)
+    ) {
+      regions.add(group, Rect.of_cell(crossing))
+    }
+
+    regions.add(group, Rect.of_cell(above))
+  }
+}
