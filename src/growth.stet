@@ -1,4 +1,5 @@
 // Grows a region for each group, from the cells of its clusters.
+import ./corridors
 import ./geometry { Point, Rect }
 import ./grid { Grid }
 import ./regions { Regions }
@@ -9,6 +10,7 @@ import ./territory { Territory }
 pub fn grow(relations: Relations, placement: Grid) -> Territory {
   var regions = Regions.new(Territory.new(relations, placement.with_gutters()))
   for group in relations.outer_first { link_neighbors(edit regions, group) }
+  for group in relations.outer_first { corridors.join_patches(edit regions, group) }
   regions.into_territory()
 }
 

@@ -42,3 +42,21 @@ test "a ring of members around an outsider is left open" {
     ".......",
   ]
 }
+
+test "a corridor goes around an outsider" {
+  expect region('a', ["a - a"]) == [".#####.", ".#...#.", "......."]
+}
+
+test "a contained group follows its container's corridor" {
+  expect region('b', ["ab - ab a"]) == [".#####...", ".#...#...", "........."]
+}
+
+test "a corridor goes the long way rather than cross a group that it shares nothing with" {
+  rows = ["a b", "b a"]
+  expect region('a', rows) == [".....", ".#...", ".###.", "...#.", "....."]
+  expect region('b', rows) == ["####.", "#..#.", "#....", "##...", "....."]
+}
+
+test "a group stays split if there's no way through its container" {
+  expect region('b', ["ab a ab"]) == [".......", ".#...#.", "......."]
+}

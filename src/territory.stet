@@ -58,6 +58,8 @@ pub fn Territory.holds(self, group: Int, cell: Point) -> Bool {
   @grid.has(cell) and @owners[@grid.index(cell)].has(group)
 }
 
+pub fn Territory.owner_count(self, cell: Point) -> Size { @owners[@grid.index(cell)].count() }
+
 // Returns true if the group doesn't hold the cell yet, and may.
 pub fn Territory.is_open_to(self, group: Size, cell: Point) -> Bool {
   if not @grid.has(cell) { return false }
