@@ -10,6 +10,12 @@ pub fn Rect.at(corner: Point, extent: Extent) -> Rect {
 
 pub fn Rect.of_cell(cell: Point) -> Rect { Rect { left: cell.x, top: cell.y, width: 1, height: 1 } }
 
+// Returns the smallest rectangle of cells that has both of these.
+pub fn Rect.of_cells(a: Point, b: Point) -> Rect {
+  (left, top) = (min(a.x, b.x), min(a.y, b.y))
+  Rect { left, top, width: max(a.x, b.x) - left + 1, height: max(a.y, b.y) - top + 1 }
+}
+
 pub fn Rect.right(self) -> Int { @left + @width }
 pub fn Rect.bottom(self) -> Int { @top + @height }
 

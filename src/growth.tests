@@ -60,3 +60,8 @@ test "a corridor goes the long way rather than cross a group that it shares noth
 test "a group stays split if there's no way through its container" {
   expect region('b', ["ab a ab"]) == [".......", ".#...#.", "......."]
 }
+
+test "a notch is filled, unless an outsider is in it" {
+  expect region('a', ["a a", "a ."]) == [".....", ".###.", ".###.", ".###.", "....."]
+  expect region('a', ["a a", "a -"]) == [".....", ".###.", ".#...", ".#...", "....."]
+}

@@ -10,22 +10,23 @@ pub data Border { group: Size, edges: List<Edge> }
 
 // Returns the borders of all patches, those of containers before those of what they contain.
 pub fn trace(territory: Territory) -> List<Border> {
+  territory.relations.outer_first.flat_map(group => trace_group(territory, group))
+}
+
+pub fn trace_group(territory: Territory, group: Size) -> List<Border> {
   grid = territory.grid
-  var borders = List<Border>()
-  for group in territory.relations.outer_first {
-    var is_traced = List.filled(grid.occupants.size, false)
-    for y in 0..grid.rows {
-      for x in 0..grid.columns {
-        cell = Point { x, y }
-        if is_traced[grid.index(cell)] or not starts_top_edge(territory, group, cell) { continue }
+  var borders = List<Border>(), is_traced = List.filled(grid.occupants.size, false)
+  for y in 0..grid.rows {
+    for x in 0..grid.columns {
+      cell = Point { x, y }
+      if is_traced[grid.index(cell)] or not starts_top_edge(territory, group, cell) { continue }
 
-        edges = follow(territory, group, cell)
-        for edge in edges {
-          if edge.side == :top { is_traced[grid.index(edge.first)] = true }
-        }
-
-        borders.push(Border { group, edges })
+      edges = follow(territory, group, cell)
+      for edge in edges {
+        if edge.side == :top { is_traced[grid.index(edge.first)] = true }
       }
+
+      borders.push(Border { group, edges })
     }
   }
 
