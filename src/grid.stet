@@ -1,4 +1,5 @@
 // Says which cluster is in which cell.
+import random
 import ./geometry { Point }
 
 // `occupants` goes row by row, and holds positions in the list of clusters.
@@ -27,6 +28,10 @@ pub fn Grid.cell(self, index: Int) -> Point { Point { x: index % @columns, y: in
 pub fn Grid.occupant(self, cell: Point) -> Size? {
   if @has(cell) { @occupants[@index(cell)] } else { none }
 }
+
+pub fn Grid.random_cell(self, edit rng: random.Rng) -> Point { @cell(rng.below(@occupants.size)) }
+
+pub fn Grid.swap_cells(edit self, a: Point, b: Point) { @occupants.swap(@index(a), @index(b)) }
 
 // Drops the empty rows and columns, and puts an empty gutter on both sides of each that's left, so
 // that clusters are at odd coordinates. A gutter gives regions a way between two clusters, and

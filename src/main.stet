@@ -1,11 +1,10 @@
-// outlines [FILE] [-o FILE] [--title TEXT]
+// outlines [FILE] [-o FILE] [--title TEXT] [--seed N] [--effort N]
 import cli
 import io
 import system
 import ./catalog
 import ./content { Content }
-import ./grid { Grid }
-import ./layout { Layout }
+import ./placement { Search }
 import ./svg
 
 // Draws named items as an SVG picture, with a rounded outline around each group.
@@ -14,7 +13,11 @@ data Options {
   file: cli.FileOrDash?,  // the groups and their items (default: standard input)
   out: cli.File?,         // save the picture here, instead of printing it
   title: Text?,           // a heading above the picture
+  seed: Int = 1,          // another number gives another arrangement
+  effort: Effort = 10,    // how long to search for a clear arrangement, from 0 to 1000
 }
+
+type Effort = Int where 0 <= it <= 1000
 
 Options is cli.Cli {
   file as "FILE", out as "-o --out FILE", title as "--title TEXT"
@@ -44,7 +47,8 @@ fn run(options: Options) {
   listed = catalog.parse(input) catch e { fail Failure.bad_input(e.message()) }
 
   content = Content.of(listed)
-  picture = svg.render(content, Layout.of(content, Grid.in_order(content.clusters.size)), title)
+  layout = placement.arrange(content, Search { seed: options.seed, effort: options.effort })
+  picture = svg.render(content, layout, title)
   io.save_or_print(options.out?.path(), add => add(picture)) catch e {
     fail Failure.write_failed("{e}")
   }

@@ -60,6 +60,8 @@ pub fn Regions.add(edit self, group: Size, area: Rect) -> ignorable Bool {
   for y in area.top..area.bottom() {
     for x in area.left..area.right() {
       cell = Point { x, y }
+
+      // allow(slow-guard): it's one step for each 64 groups, and Territory's claims rest on it.
       @territory.annex(group, cell)
       region.cells.push(cell)
       _ = region.patches.union(first, @territory.grid.index(cell))
