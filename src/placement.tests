@@ -16,3 +16,16 @@ test "a seed always gives the same picture" {
   input = "X: a, b, c, d\nY: b, d, e, f\nZ: c, d, f, g"
   expect arranged(input, 7) == arranged(input, 7)
 }
+
+test "three groups with every overlap are each in one patch, with few corners" {
+  counts = corner_counts(arranged("X: a, b, c, d\nY: b, d, e, f\nZ: c, d, f, g"))
+  expect counts.size == 3 and counts.sum() <= 14
+}
+
+test "refining a poor draft makes nested groups into rectangles" {
+  content = Content.of(catalog.parse("W: a, b, c, d, e\nX: a, e\nY: b, d\nZ: a\nV: b\n: f"))
+  draft = Grid.in_order(content.clusters.size)
+  var rng = random.new(1)
+  expect corner_counts(Layout.of(content, draft)) != [4, 4, 4, 4, 4]
+  expect corner_counts(refine(content, draft, 500, edit rng)) == [4, 4, 4, 4, 4]
+}
