@@ -56,6 +56,9 @@ pub fn Grid.with_gutters(self) -> Grid {
   spaced
 }
 
+// For a row or a column of a grid that has gutters.
+pub fn is_gutter(position: Int) -> Bool { position % 2 == 0 }
+
 // Returns where each used row or column goes, and how many there then are with the gutters.
 fn spread(is_used: [Bool]) -> (List<Int>, Int) {
   var positions = List<Int>(), next = 1

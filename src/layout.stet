@@ -1,8 +1,9 @@
 // Turns a grid of clusters into outlines and positions, in pixels.
 import ./content { Content }
 import ./geometry { Extent, Point, Rect }
-import ./grid { Grid }
+import ./grid { Grid, is_gutter }
 import ./growth
+import ./territory { Territory }
 import ./tracing { Border }
 import ./tracks { Tracks }
 
@@ -45,7 +46,7 @@ pub fn Layout.of(content: Content, placement: Grid) -> Layout {
   var routes = List<Route>()
   for border in take tracing.trace(territory) {
     tag = content.tags[border.group].extent
-    routes.push(find_lanes(edit tracks, grid, border, tag))
+    routes.push(find_lanes(edit tracks, territory, border, tag))
   }
 
   extent = tracks.line_up()
@@ -64,8 +65,13 @@ data Route { border: Border, depths: List<Int>, tag: Extent, tag_place: TagPlace
 // The tag goes on this edge, above this cell.
 data TagPlace { edge: Int, cell: Point }
 
-fn find_lanes(edit tracks: Tracks, grid: Grid, take border: Border, tag: Extent) -> Route {
-  tag_place = place_tag(grid, border)
+fn find_lanes(
+  edit tracks: Tracks,
+  territory: Territory,
+  take border: Border,
+  tag: Extent,
+) -> Route {
+  tag_place = place_tag(territory, border)
   tracks.make_room(tag_place.cell, Extent { width: tag.width + 2 * margin, height: 0 })
 
   // The tag's edge takes a lane as thick as the tag, so no other outline can run behind it.
@@ -79,17 +85,21 @@ fn find_lanes(edit tracks: Tracks, grid: Grid, take border: Border, tag: Extent)
   Route { border, depths, tag, tag_place }
 }
 
-// Prefers the first place along the top that's directly above a cluster.
-fn place_tag(grid: Grid, border: Border) -> TagPlace {
+// A name is clearest along the top, where the patch is broad and the fewest other groups are.
+fn place_tag(territory: Territory, border: Border) -> TagPlace {
+  var places = List<TagPlace>()
   for index, edge in border.edges {
     if edge.side != :top { continue }
     for x in edge.first.x..=edge.last.x {
-      cell = Point { x, y: edge.first.y }
-      if grid.occupant(cell) is not none { return TagPlace { edge: index, cell } }
+      places.push(TagPlace { edge: index, cell: Point { x, y: edge.first.y } })
     }
   }
 
-  TagPlace { edge: 0, cell: border.edges[0].first }
+  best = places.min_by(place => {
+    (is_gutter(place.cell.x), is_gutter(place.cell.y), territory.owner_count(place.cell))
+  })
+
+  best else panic("every patch has a top edge")
 }
 
 fn Route.outline(self, tracks: Tracks) -> Outline {

@@ -20,3 +20,8 @@ test "tags are stacked, each on its own line, and a long one widens its column" 
   expect inner.tag.top + inner.tag.height / 2 == inner.corners[0].point.y
   expect inner.corners[0].point.x < inner.tag.left and inner.tag.right() < inner.corners[1].point.x
 }
+
+test "a tag goes above the part of its patch that isn't shared" {
+  [x, y] = layout_of("X: both, a\nY: both\nZ: c").outlines[..2] else panic("there are two patches")
+  expect x.tag.left > y.corners[1].point.x
+}
