@@ -7,13 +7,15 @@ const step_cost = 2
 const turn_cost = 3
 const sharing_cost = 1
 
-// Afterward, there's no way through the free cells from any patch of the group to another.
+// Joins each patch to its nearest neighbor, until it's one with the first patch or has no way out.
+// No search starts from the first patch, which soon has by far the longest shore.
 pub fn join_patches(edit regions: Regions, group: Size) {
+  cells = copy regions.cells(group)
   var cut_off = Set<Size>()
-  for cell in copy regions.cells(group) {
-    while regions.patch_count(group) > cut_off.size + 1 {
+  for cell in cells {
+    while regions.patch_count(group) > 1 {
       patch = regions.patch_at(group, cell)
-      if cut_off.has(patch) { break }
+      if patch == regions.patch_at(group, cells[0]) or cut_off.has(patch) { break }
       corridor = find_corridor(edit regions, group, patch) else {
         cut_off.add(patch)
         break

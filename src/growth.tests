@@ -48,7 +48,8 @@ test "a corridor goes around an outsider" {
 }
 
 test "a contained group follows its container's corridor" {
-  expect region('b', ["ab - ab a"]) == [".#####...", ".#...#...", "........."]
+  expect region('a', ["ab - ab a"]) == [".........", ".#...###.", ".#######."]
+  expect region('b', ["ab - ab a"]) == [".........", ".#...#...", ".#####..."]
 }
 
 test "a corridor goes the long way rather than cross a group that it shares nothing with" {
