@@ -14,7 +14,7 @@ const attempts = 8
 
 // What each fault costs, in pixels of outline.
 const patch_cost = 3000
-const corner_cost = 60
+const corner_cost = 100
 
 pub fn arrange(content: Content, search: Search) -> Layout {
   var layouts = List<Layout?>.filled(attempts, none)

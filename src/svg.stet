@@ -87,14 +87,14 @@ fn item(card: Card, block_corner: Point) -> Html {
   "<g class='item'>{shape}{text(card.caption, rect, :item)}</g>\n"
 }
 
-// Centers a caption in `rect`. There's a space between its lines, so that a search finds it whole.
+// Centers a caption in `rect`. An unseen space joins its lines, so that a search finds it whole.
 fn text(caption: Caption, rect: Rect, style: Style) -> Html {
   x = rect.left + rect.width / 2
   text_top = rect.top + (rect.height - caption.lines.size * style.line_height) / 2
   first_baseline = text_top + style.line_height * 3 / 4
   var lines = List<Html>()
   for index, line in caption.lines {
-    if index > 0 { lines.push(" ") }
+    if index > 0 { lines.push("<tspan font-size='0'> </tspan>") }
     lines.push("<tspan x='{x}' y='{first_baseline + index * style.line_height}'>{line}</tspan>")
   }
 
