@@ -45,3 +45,6 @@ pub fn Point.beyond(self, side: Side) -> Point { Point { x: @x + side.dx, y: @y 
 pub fn Point.toward(self, target: Point, distance: Int) -> Point {
   Point { x: @x + (target.x - @x).sign() * distance, y: @y + (target.y - @y).sign() * distance }
 }
+
+// Measures along the axes, and not diagonally.
+pub fn Point.distance_to(self, other: Point) -> Int { (other.x - @x).abs() + (other.y - @y).abs() }

@@ -12,12 +12,8 @@ pub const stroke_width = 2
 // The space between a block of cards, or a tag, and the nearest lane beside it.
 const margin = 8
 
-// If these differed by much more, a sharp corner could cut across a round one in the next lane.
-const min_radius = 5
-const max_radius = 16
-
-// Between two straight lines that would meet at `point`.
-pub data Corner { point: Point, radius: Int, turns_right: Bool }
+// `depth` is how far the outer of the corner's two edges is from its grid line.
+pub data Corner { point: Point, depth: Int }
 
 // One patch of a group. Its corners go clockwise, and its tag, which shows the name, is on its
 // line.
@@ -106,10 +102,6 @@ fn Route.outline(self, tracks: Tracks) -> Outline {
   edges = @border.edges
   count = edges.size
   lines = List.filled_by(count, i => tracks.inset(edges[i].first, edges[i].side, @depths[i]))
-
-  // An edge runs from the line before it to the line after it.
-  lengths =
-    List.filled_by(count, i => (lines[(i + 1) % count] - lines[(i + count - 1) % count]).abs())
   corners = List.filled_by(count, i => {
     previous = (i + count - 1) % count
     (x, y) = if edges[i].side.is_horizontal() {
@@ -118,22 +110,10 @@ fn Route.outline(self, tracks: Tracks) -> Outline {
       (lines[i], lines[previous])
     }
 
-    turns_right = edges[i].side == edges[previous].side.clockwise()
-    ideal = ideal_radius(min(@depths[previous], @depths[i]), turns_right)
-    Corner {
-      point: Point { x, y },
-      radius: min(ideal, min(lengths[previous], lengths[i]) / 2),
-      turns_right,
-    }
+    Corner { point: Point { x, y }, depth: min(@depths[previous], @depths[i]) }
   })
 
   left = tracks.room(@tag_place.cell).left + margin
   top = lines[@tag_place.edge] - @tag.height / 2
   Outline { group: @border.group, corners, tag: Rect.at(Point { x: left, y: top }, @tag) }
-}
-
-// The lane on the outside of a bend curves more widely, so that neighbors look concentric.
-fn ideal_radius(depth: Int, turns_right: Bool) -> Int {
-  radius = if turns_right { max_radius + min_radius - depth } else { min_radius + depth }
-  radius.clamp(min_radius, max_radius)
 }

@@ -5,12 +5,12 @@ fn layout_of(input: Str) -> Layout {
   Layout.of(content, Grid.in_order(content.clusters.size))
 }
 
-test "the second of two groups on one border is a lane further in, with tighter corners" {
+test "the second of two groups on one border is a lane further in" {
   [outer, inner] = layout_of("X: a\nY: a").outlines else panic("there are two groups")
   expect outer.group == 0 and inner.group == 1
   (far, near) = (outer.corners[2], inner.corners[2])
   expect near.point == Point { x: far.point.x - 6, y: far.point.y - 6 }
-  expect near.radius == far.radius - 6
+  expect near.depth == far.depth + 6
 }
 
 test "tags are stacked, each on its own line, and a long one widens its column" {

@@ -92,7 +92,7 @@ fn cost(layout: Layout) -> Int {
 fn length(outline: Outline) -> Int {
   var total = 0, from = outline.corners[outline.corners.size - 1].point
   for corner in outline.corners {
-    total += (corner.point.x - from.x).abs() + (corner.point.y - from.y).abs()
+    total += from.distance_to(corner.point)
     from = corner.point
   }
 

@@ -2,8 +2,9 @@
 import markup
 import ./content { Content }
 import ./geometry { Point, Rect }
-import ./layout { Corner, Layout, Outline, stroke_width }
+import ./layout { Layout, Outline, stroke_width }
 import ./lettering { Caption, Card, Style }
+import ./rounding { Arc }
 
 const margin = 20
 const title_gap = 12
@@ -27,8 +28,14 @@ pub fn render(content: Content, layout: Layout, title: Str?) -> Text {
   }
 
   // All tints go below all lines, so that no line is dulled by another group's tint.
-  tints = layout.outlines.map(tint)
-  patches = layout.outlines.map(outline => patch(outline, content.tags[outline.group]))
+  var tints = List<Html>(), patches = List<Html>()
+  for index, arcs in rounding.round(layout.outlines) {
+    outline = layout.outlines[index]
+    commands = path(arcs)
+    tints.push(tint(outline.group, commands))
+    patches.push(patch(outline, commands, content.tags[outline.group]))
+  }
+
   var cards = List<Html>()
   for cluster, block in content.blocks {
     for card in block.cards { cards.push(item(card, layout.blocks[cluster])) }
@@ -53,25 +60,22 @@ pub fn render(content: Content, layout: Layout, title: Str?) -> Text {
 
 fn color(group: Size) -> Str { colors[group % colors.size] }
 
-fn tint(outline: Outline) -> Html {
-  "<path class='tint' d='{path(outline.corners)}' fill='{color(outline.group)}' fill-opacity='0.08'/>\n"
+fn tint(group: Size, commands: Str) -> Html {
+  "<path class='tint' d='{commands}' fill='{color(group)}' fill-opacity='0.08'/>\n"
 }
 
-fn patch(outline: Outline, name: Caption) -> Html {
-  Outline { group, corners, tag } = outline
+fn patch(outline: Outline, commands: Str, name: Caption) -> Html {
+  Outline { group, tag, .. } = outline
   dash = dashes[group / colors.size % dashes.size]
-  line: Html = "<path d='{path(corners)}' fill='none' stroke='{color(group)}' stroke-width='{stroke_width}' stroke-dasharray='{dash}'/>"
+  line: Html = "<path d='{commands}' fill='none' stroke='{color(group)}' stroke-width='{stroke_width}' stroke-dasharray='{dash}'/>"
   shape: Html = "<rect x='{tag.left}' y='{tag.top}' width='{tag.width}' height='{tag.height}' rx='10' fill='{color(group)}'/>"
   "<g class='patch' fill='#fff' font-weight='bold'>{line}{shape}{text(name, tag, :group)}</g>\n"
 }
 
-// Each corner is a straight line to where its curve starts, and then a quarter of a circle.
-fn path(corners: [Corner]) -> Text {
+fn path(arcs: [Arc]) -> Text {
   var commands = ""
-  for index, corner in corners {
-    Corner { point, radius, turns_right } = corner
-    from = point.toward(corners[(index + corners.size - 1) % corners.size].point, radius)
-    to = point.toward(corners[(index + 1) % corners.size].point, radius)
+  for index, arc in arcs {
+    Arc { from, to, radius, turns_right } = arc
     commands.add(if index == 0 { "M" } else { "L" })
     commands.add(
       " {from.x} {from.y} A {radius} {radius} 0 0 {if turns_right { 1 } else { 0 }} {to.x} {to.y} "

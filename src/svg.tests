@@ -1,7 +1,8 @@
 import random
 import ./catalog
 import ./grid { Grid }
-import ./inspection { Member, faults }
+import ./inspection { Member, faults, patch_names }
+import ./placement { Search }
 
 const group_names: List<Text> = [
   "A",
@@ -45,6 +46,75 @@ fn draw_shuffled(members: [Member], seed: Int) -> Text {
 test "a picture keeps every rule, wherever the clusters are" (masks: Masks, seed: Int) {
   members = members_of(masks)
   expect faults(draw_shuffled(members, seed), members) == []
+}
+
+type GroupCount = Int where 1 <= it <= 14
+type ItemCount = Int where 1 <= it <= 30
+
+// An item is in about `spread` groups. Some groups only take items from an earlier one, and so
+// nest.
+fn random_members(group_count: Int, item_count: Int, spread: F64, seed: Int) -> List<Member> {
+  var rng = random.new(seed)
+  var members = List.filled_by(item_count, index => Member { name: "{index}", groups: [] })
+  for group in 0..group_count {
+    parent = if group > 0 and rng.chance(0.3) { some("G{rng.below(group)}") } else { none }
+    for edit member in members {
+      is_in = if parent is some(name) {
+        member.groups.has(name) and rng.chance(0.6)
+      } else {
+        rng.chance(min(spread / F64(group_count), 0.8))
+      }
+
+      if is_in { member.groups.push("G{group}") }
+    }
+  }
+
+  members
+}
+
+fn draw_arranged(members: [Member], seed: Int) -> Text {
+  content = content_of(members)
+  render(content, placement.arrange(content, Search { seed, effort: 1 }), "A title")
+}
+
+test "a tangle of many groups keeps every rule" (groups: GroupCount, items: ItemCount, seed: Int) {
+  set_time_limit(120s)
+  members = random_members(groups, items, 1.0 + F64(seed.floor_mod(3)), seed)
+  expect faults(draw_shuffled(members, seed), members) == []
+}
+
+test "two corners that cross don't merge into one line" {
+  members = random_members(10, 24, 1.0, 3)
+  expect faults(draw_shuffled(members, 3), members) == []
+}
+
+test "the placement that the search finds keeps every rule" {
+  seed = each(0..8)
+  members = random_members(2 + seed, 4 * seed + 1, 2.0, seed)
+  expect faults(draw_arranged(members, seed), members) == []
+}
+
+// Three houses can't each be connected to three utilities without a crossing.
+test "a group that can't be joined up has its name on each patch" {
+  (houses, utilities) = (["1", "2", "3"], ["gas", "power", "water"])
+  members = houses.map(house => Member {
+    name: house,
+    groups: utilities.map(utility => "{utility} {house}"),
+  })
+    + utilities.map(utility => Member {
+      name: utility,
+      groups: houses.map(house => "{utility} {house}"),
+    })
+
+  picture = draw_arranged(members, 1)
+  expect faults(picture, members) == []
+  expect patch_names(picture).size == 10 and Set.of(patch_names(picture)).size == 9
+}
+
+test "items in no group at all are still drawn" {
+  members = members_of([0, 0])
+  picture = draw_arranged(members, 1)
+  expect faults(picture, members) == [] and patch_names(picture) == []
 }
 
 test "the inspection notices a picture that's wrong" {
