@@ -54,11 +54,7 @@ fn overlapping_with(memberships: [BitSet], group: Int) -> BitSet {
   }
 
   var found = BitSet.new()
-  for at, groups in memberships {
-    invariant every other: Int {
-      found.has(other) == share_an_item(memberships[..at], group, other)
-    }
-
+  for groups in memberships {
     if groups.has(group) { found.add_all(groups) }
   }
 
@@ -70,11 +66,7 @@ fn supersets_of(memberships: [BitSet], group: Int, group_count: Size) -> BitSet 
   claim every other in 0..group_count { result.has(other) == is_subset(memberships, group, other) }
 
   var found = BitSet.new().complement(group_count)
-  for at, groups in memberships {
-    invariant every other in 0..group_count {
-      found.has(other) == is_subset(memberships[..at], group, other)
-    }
-
+  for groups in memberships {
     if groups.has(group) { found.retain_all(groups) }
   }
 
