@@ -52,10 +52,10 @@ Proved:
 - Where two lines meet along one side of a row or column, the later one gets a lane further in, with
   a gap between them.
 
-Only tested: reading the input, that each item is drawn just once, that regions have no holes, that
-patches are joined where they can be, and all the way from cells and lanes to the SVG, including the
-names on patches. The tests read finished SVGs back, for generated groups in shuffled placements, and
-measure their shapes against every rule in NOTES.md.
+Only tested: reading the input, putting each cluster on the grid exactly once, that regions have no
+holes, that patches are joined where they can be, and all the way from cells to the SVG, including
+the order of the lanes and the names on patches. The tests read finished SVGs back, for generated
+groups in shuffled placements, and measure their shapes against every rule in NOTES.md.
 
 Neither: that the arrangement is the best one, and that a name fits its card in every font. Widths are
 estimated for Arial or Helvetica.

@@ -14,7 +14,7 @@ data Options {
   out: cli.File?,         // save the picture here, instead of printing it
   title: Text?,           // a heading above the picture
   seed: Int = 1,          // another number gives another arrangement
-  effort: Effort = 10,    // how long to search for a clear arrangement, from 0 to 1000
+  effort: Effort = 10,    // how long to search for a clear arrangement
 }
 
 type Effort = Int where 0 <= it <= 1000
