@@ -125,8 +125,16 @@ test "the inspection notices a picture that's wrong" {
   expect faults(picture, members_of([0b10, 0b11])).has("A isn't within Basic")
   expect faults(picture, members_of([0b01, 0b10])).has("Basic touches A")
 
-  doubled = faults(picture + picture.replace("class='item'", ""), members)
+  outlines = picture.lines().filter(line => line.contains("class='patch'")).join("\n")
+  doubled = faults(picture.replace("</svg>", "{outlines}\n</svg>"), members)
   expect doubled.has("A runs along A")
     and doubled.has("A covers a name")
     and doubled.has("A runs through A")
+}
+
+test "the inspection notices when the second of two groups with the same items is outside" {
+  members = [Member { name: "item", groups: ["X", "Y"] }]
+  picture = draw_shuffled(members, 0)
+  expect faults(picture, members) == []
+  expect faults(picture, [Member { name: "item", groups: ["Y", "X"] }]) == ["X isn't within Y"]
 }
