@@ -1,5 +1,5 @@
 // Checks the rules in NOTES.md against the shapes of a finished SVG.
-import ./picture { Label, Patch, Picture }
+import ./picture { Area, Label, Patch, Picture, Words }
 
 // An item, and the groups that it should be in, in the order in which the input names them.
 pub data Member { name: Text, groups: List<Text> }
@@ -10,6 +10,7 @@ pub fn faults(svg: Str, members: [Member]) -> List<Text> {
   item_faults(drawn.items, drawn.patches, members)
     + outline_faults(drawn.patches, members)
     + label_faults(drawn)
+    + title_faults(drawn)
 }
 
 // Returns the name on each patch.
@@ -81,6 +82,7 @@ fn label_faults(drawn: Picture) -> List<Text> {
   for index, label in labels {
     if not page.holds(label.box) { found.push("{label.name} is off the page") }
 
+    if not is_legible(label.words, label.box) { found.push("{label.name} is badly written") }
     if labels[..index].any(other => other.box.overlaps(label.box)) {
       found.push("{label.name} covers a name")
     }
@@ -93,4 +95,26 @@ fn label_faults(drawn: Picture) -> List<Text> {
   }
 
   found
+}
+
+fn title_faults(drawn: Picture) -> List<Text> {
+  title = drawn.title else return []
+  if not is_legible(title, drawn.page) { return ["the title is badly written"] }
+
+  bottom = title.lines[title.lines.size - 1].high.y
+  is_above_all = drawn.items.all(item => bottom < item.box.low.y)
+    and drawn.patches.all(
+      patch => bottom < patch.tag.box.low.y and patch.dots.all(dot => bottom < dot.y)
+    )
+  if is_above_all { [] } else { ["the title runs into the picture"] }
+}
+
+// The letters have to be large enough, and inside the frame, with each line below the one before.
+fn is_legible(words: Words, frame: Area) -> Bool {
+  lines = words.lines
+  for index in 1..lines.size {
+    if lines[index].low.y < lines[index - 1].high.y { return false }
+  }
+
+  words.font_size >= 12.0 and lines.all(line => frame.holds(line))
 }

@@ -81,12 +81,15 @@ fn text_width(text: Str, style: Style) -> Int {
 
 fn percent_of_em(c: Char) -> Int {
   match c {
-    'i' | 'j' | 'l' | '\'' => 24
-    ' ' | '!' | ',' | '.' | '/' | ':' | ';' | 'I' | '[' | '\\' | ']' | 'f' | 't' | '|' => 28
-    '"' | '(' | ')' | '-' | '`' | 'r' | '{' | '}' => 36
+    'i' | 'j' | 'l' | '\'' => 25
+    ' ' | ',' | '.' | '/' | 'I' | '\\' | '|' => 28
+    '!' | ':' | ';' | '[' | ']' | 'f' | 't' => 30
+    '(' | ')' | '-' | '`' | 'r' | '{' | '}' => 36
+    '"' => 43
     'm' | 'M' => 84
     '%' | '@' | 'W' => 102
     'w' | '&' => 73
+    'G' | 'O' | 'Q' => 78
     'A'..='Z' => 76
     '+' | '<' | '=' | '>' | '~' => 59
     ' '..='~' => 56

@@ -1,3 +1,5 @@
+import ./arial
+
 test "a long name wraps at its spaces, and a long word is kept whole" {
   expect caption("Boards", :item).lines == ["Boards"]
   expect caption("Single sign-on with automatic provisioning", :item).lines
@@ -5,6 +7,14 @@ test "a long name wraps at its spaces, and a long word is kept whole" {
 
   word = caption("W".repeat(40), :item)
   expect word.lines.size == 1 and word.extent.width >= 40 * 13
+}
+
+test "no ASCII character is wider in Arial than its estimate" {
+  style = each(Style.all)
+  for letter in 0x20..0x7f {
+    run = "{Char(u8(letter))}".repeat(1000)
+    expect F64(text_width(run, style)) >= arial.width(run, F64(style.font_size), style != :item)
+  }
 }
 
 test "wide characters get more room, and accents none" {

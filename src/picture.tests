@@ -3,18 +3,27 @@
 // hide something.
 import math { pi }
 import vectors { vec2 }
+import ./arial
 
 pub type Spot = vectors.Vec2<F64>
 
 pub data Area { low: Spot, high: Spot }
 
+// `lines` has the area that each line's letters cover.
+pub data Words { text: Text, font_size: F64, lines: List<Area> }
+
 // A name on an item's card or a group's tag.
-pub data Label { name: Text, box: Area }
+pub data Label { name: Text, words: Words, box: Area }
 
 // `polygon` follows the path closely, and `dots` lie along it, at most 2 pixels apart.
 pub data Patch { tag: Label, polygon: List<Spot>, dots: List<Spot> }
 
-pub data Picture { page: Area, patches: List<Patch> = [], items: List<Label> = [] }
+pub data Picture {
+  page: Area,
+  title: Words? = none,
+  patches: List<Patch> = [],
+  items: List<Label> = [],
+}
 
 // Each * stands for a value, or at the end for the rest of the line.
 const opening = "<svg xmlns='http://www.w3.org/2000/svg' width='*' height='*' viewBox='* * * *' font-family='Arial, Helvetica, Liberation Sans, sans-serif' text-anchor='middle' fill='*'>"
@@ -27,6 +36,9 @@ const tag = "x='*' y='*' width='*' height='*' rx='10' fill='*'/><text *"
 const item =
   "<g class='item'><rect x='*' y='*' width='*' height='*' rx='5' fill='*' stroke='#c9ced8'/><text *"
 
+const words = "font-size='*'>*"
+const line_of_words = "<tspan x='*' y='*'>*</tspan>"
+
 pub fn Picture.of(svg: Str) -> Picture {
   lines = svg.lines()
   root = values(lines[0], opening)
@@ -38,8 +50,11 @@ pub fn Picture.of(svg: Str) -> Picture {
     if try_values(line, patch) is some(found) {
       picture.patches.push(read_patch(found))
     } else if try_values(line, item) is some(found) {
-      picture.items.push(read_label(found))
-    } else if try_values(line, title) is none {
+      picture.items.push(read_label(found, is_bold: false))
+    } else if try_values(line, title) is some(found) {
+      expect picture.title is none
+      picture.title = read_words(found[0], is_bold: true)
+    } else {
       _ = values(line, tint)
     }
   }
@@ -111,9 +126,38 @@ fn area(found: [Text]) -> Area {
   Area { low, high: low + vec2(number(found[2]), number(found[3])) }
 }
 
-fn read_label(found: [Text]) -> Label {
-  name = found[5].split('>').map(part => part.cut('<').0)[1..].join("")
-  Label { name, box: area(found) }
+fn read_label(found: [Text], is_bold: Bool) -> Label {
+  written = read_words(found[5], is_bold)
+  Label { name: written.text, words: written, box: area(found) }
+}
+
+// Each line is centered on its x, and stands on its y.
+fn read_words(source: Str, is_bold: Bool) -> Words {
+  element = values(source.trim_suffix("</text></g>"), words)
+  font_size = number(element[0])
+  var texts = List<Text>(), lines = List<Area>()
+  for span in element[1].split_text("<tspan font-size='0'> </tspan>") {
+    found = values(span, line_of_words)
+    (anchor, text) = (vec2(number(found[0]), number(found[1])), unescaped(found[2]))
+    half_width = arial.width(text, font_size, is_bold) / 2.0
+    lines.push(Area {
+      low: anchor - vec2(half_width, arial.ascent * font_size),
+      high: anchor + vec2(half_width, arial.descent * font_size),
+    })
+
+    texts.push(text)
+  }
+
+  Words { text: texts.join(" "), font_size, lines }
+}
+
+const entities = [("&lt;", "<"), ("&gt;", ">"), ("&quot;", "\""), ("&#39;", "'"), ("&amp;", "&")]
+
+fn unescaped(source: Str) -> Text {
+  expect source.count("&") == entities.sum(((entity, _)) => source.count(entity))
+  var text = copy source
+  for (entity, letter) in entities { text = text.replace(entity, letter) }
+  text
 }
 
 fn read_patch(found: [Text]) -> Patch {
@@ -125,7 +169,7 @@ fn read_patch(found: [Text]) -> Patch {
     for step in 0..count { dots.push(a + line_to_next.scale(F64(step) / F64(count))) }
   }
 
-  Patch { tag: read_label(values(found[5], tag)), polygon, dots }
+  Patch { tag: read_label(values(found[5], tag), is_bold: true), polygon, dots }
 }
 
 // A path is one closed loop of quarter circles, with straight lines between them.

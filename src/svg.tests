@@ -2,6 +2,7 @@ import random
 import ./catalog
 import ./grid { Grid }
 import ./inspection { Member, faults, patch_names }
+import ./picture { Picture }
 import ./placement { Search }
 
 const group_names: List<Text> = [
@@ -25,22 +26,24 @@ fn members_of(masks: [Mask]) -> List<Member> {
   })
 }
 
+fn quoted(name: Str) -> Text { `"` + name.replace(`"`, `""`) + `"` }
+
 fn content_of(members: [Member]) -> Content {
   var input = ""
   for member in members {
-    input.add(": {member.name}\n")
-    for group in member.groups { input.add("{group}: {member.name}\n") }
+    input.add(": {quoted(member.name)}\n")
+    for group in member.groups { input.add("{quoted(group)}: {quoted(member.name)}\n") }
   }
 
   Content.of(catalog.parse(input))
 }
 
 // The rules mustn't depend on a good placement, so this takes any.
-fn draw_shuffled(members: [Member], seed: Int) -> Text {
+fn draw_shuffled(members: [Member], seed: Int, title: Str? = none) -> Text {
   content = content_of(members)
   var grid = Grid.in_order(content.clusters.size), rng = random.new(seed)
   rng.shuffle(edit grid.occupants)
-  render(content, Layout.of(content, grid), none)
+  render(content, Layout.of(content, grid), title)
 }
 
 test "a picture keeps every rule, wherever the clusters are" (masks: Masks, seed: Int) {
@@ -117,6 +120,21 @@ test "items in no group at all are still drawn" {
   expect faults(picture, members) == [] and patch_names(picture) == []
 }
 
+test "a long run of any letter or mark fits its card, its tag and the page" {
+  for letter in 0x21..0x7f {
+    name = "{Char(u8(letter))}".repeat(200)
+    members = [Member { name, groups: [name] }]
+    expect faults(draw_shuffled(members, 0, name.repeat(2)), members) == []
+  }
+}
+
+test "a title is shown whole, above the picture, however wide or tall it is" {
+  title = each("Plans", "<R&D>", "W".repeat(80), "A title that goes on ".repeat(12) + "and on")
+  members = members_of(if each(false, true) { [0] } else { [0b10011, 0b00110, 0b01100] })
+  picture = draw_shuffled(members, 0, title)
+  expect faults(picture, members) == [] and Picture.of(picture).title?.text == title
+}
+
 test "the inspection notices a picture that's wrong" {
   members = members_of([0b01, 0b11])
   picture = draw_shuffled(members, 0)
@@ -137,4 +155,19 @@ test "the inspection notices when the second of two groups with the same items i
   picture = draw_shuffled(members, 0)
   expect faults(picture, members) == []
   expect faults(picture, [Member { name: "item", groups: ["Y", "X"] }]) == ["X isn't within Y"]
+}
+
+test "the inspection notices words that are out of place" {
+  members = members_of([0b10000])
+  picture = draw_shuffled(members, 0, "Plans")
+  expect faults(picture, members) == []
+  expect faults(picture.replace("<tspan x='", "<tspan x='3"), members)
+    .has("item 0 is badly written")
+  expect faults(picture.replace("font-size='13'", "font-size='5'"), members)
+    .has("item 0 is badly written")
+  expect faults(picture.replace("font-size='13'", "font-size='17'"), members)
+    .has("{group_names[4]} is badly written")
+  expect faults(picture.replace("y='-19'", "y='-50'"), members) == ["the title is badly written"]
+  expect faults(picture.replace("y='-19'", "y='19'"), members)
+    == ["the title runs into the picture"]
 }
