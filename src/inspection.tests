@@ -11,6 +11,7 @@ pub fn faults(svg: Str, members: [Member]) -> List<Text> {
     + outline_faults(drawn.patches, members)
     + label_faults(drawn)
     + title_faults(drawn)
+    + paint_faults(drawn)
 }
 
 // Returns the name on each patch.
@@ -82,7 +83,10 @@ fn label_faults(drawn: Picture) -> List<Text> {
   for index, label in labels {
     if not page.holds(label.box) { found.push("{label.name} is off the page") }
 
-    if not is_legible(label.words, label.box) { found.push("{label.name} is badly written") }
+    if not is_legible(label.words, label.box, label.fill) {
+      found.push("{label.name} is badly written")
+    }
+
     if labels[..index].any(other => other.box.overlaps(label.box)) {
       found.push("{label.name} covers a name")
     }
@@ -99,7 +103,7 @@ fn label_faults(drawn: Picture) -> List<Text> {
 
 fn title_faults(drawn: Picture) -> List<Text> {
   title = drawn.title else return []
-  if not is_legible(title, drawn.page) { return ["the title is badly written"] }
+  if not is_legible(title, drawn.page, drawn.background) { return ["the title is badly written"] }
 
   bottom = title.lines[title.lines.size - 1].high.y
   is_above_all = drawn.items.all(item => bottom < item.box.low.y)
@@ -109,12 +113,68 @@ fn title_faults(drawn: Picture) -> List<Text> {
   if is_above_all { [] } else { ["the title runs into the picture"] }
 }
 
-// The letters have to be large enough, and inside the frame, with each line below the one before.
-fn is_legible(words: Words, frame: Area) -> Bool {
+// The letters have to stand out, and be inside the frame, with each line below the one before.
+fn is_legible(words: Words, frame: Area, background: Str) -> Bool {
   lines = words.lines
   for index in 1..lines.size {
     if lines[index].low.y < lines[index - 1].high.y { return false }
   }
 
-  words.font_size >= 12.0 and lines.all(line => frame.holds(line))
+  words.font_size >= 12.0
+    and contrast(words.color, background) >= 4.5
+    and lines.all(line => frame.holds(line))
+}
+
+fn paint_faults(drawn: Picture) -> List<Text> {
+  Picture { background, tints, patches, .. } = drawn
+  var found = List<Text>()
+  if tints.any(tint => tint.is_late) { found.push("a tint is painted over the picture") }
+  if tints.any(tint => not (0.0 < tint.opacity <= 0.15)) { found.push("a tint isn't light") }
+  if tints.map(tint => (tint.polygon, tint.color))
+      != patches.map(patch => (patch.polygon, patch.stroke.color)) {
+    found.push("the tints don't match the outlines")
+  }
+
+  // There are only 36 styles.
+  has_enough_styles = Set.of(patches.map(patch => patch.tag.name)).size <= 36
+  for index, patch in patches {
+    (name, stroke) = (patch.tag.name, patch.stroke)
+
+    // The other checks take a line to be 2 pixels wide.
+    if stroke.width != 2.0 or contrast(stroke.color, background) < 3.0 {
+      found.push("{name} is badly drawn")
+    }
+
+    if patch.tag.fill != stroke.color { found.push("{name} isn't in its outline's color") }
+    for other in patches[..index] {
+      if other.tag.name == name {
+        if other.stroke != stroke { found.push("{name} has two styles") }
+      } else if other.stroke == stroke and has_enough_styles {
+        found.push("{name} looks like {other.tag.name}")
+      }
+    }
+  }
+
+  found
+}
+
+// This is WCAG's ratio, which should be at least 4.5 for text and 3 for lines.
+fn contrast(a: Str, b: Str) -> F64 {
+  (x, y) = (luminance(a), luminance(b))
+  (max(x, y) + 0.05) / (min(x, y) + 0.05)
+}
+
+// The color is written as #rgb or #rrggbb.
+fn luminance(color: Str) -> F64 {
+  expect color.starts_with("#") and color.size is 4 | 7
+  digits = color.size / 3
+  var total = 0.0
+  for channel, weight in [0.2126, 0.7152, 0.0722] {
+    hex = color[1 + channel * digits..][..digits].repeat(2 / digits)
+    level = F64(hex.parse_digits(16) else panic("{color} isn't a color")) / 255.0
+    total += weight
+      * (if level <= 0.04045 { level / 12.92 } else { ((level + 0.055) / 1.055).pow(2.4) })
+  }
+
+  total
 }

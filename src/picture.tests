@@ -10,17 +10,24 @@ pub type Spot = vectors.Vec2<F64>
 pub data Area { low: Spot, high: Spot }
 
 // `lines` has the area that each line's letters cover.
-pub data Words { text: Text, font_size: F64, lines: List<Area> }
+pub data Words { text: Text, color: Text, font_size: F64, lines: List<Area> }
 
 // A name on an item's card or a group's tag.
-pub data Label { name: Text, words: Words, box: Area }
+pub data Label { name: Text, words: Words, box: Area, fill: Text }
+
+pub data Stroke { color: Text, width: F64, dashes: Text }
 
 // `polygon` follows the path closely, and `dots` lie along it, at most 2 pixels apart.
-pub data Patch { tag: Label, polygon: List<Spot>, dots: List<Spot> }
+pub data Patch { tag: Label, stroke: Stroke, polygon: List<Spot>, dots: List<Spot> }
+
+// A tint `is_late` if it's painted after some outline or card, and so may cover it.
+pub data Tint { polygon: List<Spot>, color: Text, opacity: F64, is_late: Bool }
 
 pub data Picture {
   page: Area,
+  background: Text,
   title: Words? = none,
+  tints: List<Tint> = [],
   patches: List<Patch> = [],
   items: List<Label> = [],
 }
@@ -41,21 +48,23 @@ const line_of_words = "<tspan x='*' y='*'>*</tspan>"
 
 pub fn Picture.of(svg: Str) -> Picture {
   lines = svg.lines()
-  root = values(lines[0], opening)
-  var picture = Picture { page: area(root[2..6]) }
-  expect root[..2] == root[4..6] and area(values(lines[1], paper)) == picture.page
+  (root, sheet) = (values(lines[0], opening), values(lines[1], paper))
+  ink = root[6]
+  var picture = Picture { page: area(root[2..6]), background: sheet[4] }
+  expect root[..2] == root[4..6] and area(sheet) == picture.page
   expect lines.last() == "</svg>"
 
   for line in lines[2..lines.size - 1] {
     if try_values(line, patch) is some(found) {
       picture.patches.push(read_patch(found))
     } else if try_values(line, item) is some(found) {
-      picture.items.push(read_label(found, is_bold: false))
+      picture.items.push(read_label(found, ink, is_bold: false))
     } else if try_values(line, title) is some(found) {
       expect picture.title is none
-      picture.title = read_words(found[0], is_bold: true)
+      picture.title = read_words(found[0], ink, is_bold: true)
     } else {
-      _ = values(line, tint)
+      is_late = not (picture.patches.is_empty() and picture.items.is_empty())
+      picture.tints.push(read_tint(values(line, tint), is_late))
     }
   }
 
@@ -126,13 +135,13 @@ fn area(found: [Text]) -> Area {
   Area { low, high: low + vec2(number(found[2]), number(found[3])) }
 }
 
-fn read_label(found: [Text], is_bold: Bool) -> Label {
-  written = read_words(found[5], is_bold)
-  Label { name: written.text, words: written, box: area(found) }
+fn read_label(found: [Text], color: Str, is_bold: Bool) -> Label {
+  written = read_words(found[5], color, is_bold)
+  Label { name: written.text, words: written, box: area(found), fill: found[4] }
 }
 
 // Each line is centered on its x, and stands on its y.
-fn read_words(source: Str, is_bold: Bool) -> Words {
+fn read_words(source: Str, color: Str, is_bold: Bool) -> Words {
   element = values(source.trim_suffix("</text></g>"), words)
   font_size = number(element[0])
   var texts = List<Text>(), lines = List<Area>()
@@ -148,7 +157,7 @@ fn read_words(source: Str, is_bold: Bool) -> Words {
     texts.push(text)
   }
 
-  Words { text: texts.join(" "), font_size, lines }
+  Words { text: texts.join(" "), color, font_size, lines }
 }
 
 const entities = [("&lt;", "<"), ("&gt;", ">"), ("&quot;", "\""), ("&#39;", "'"), ("&amp;", "&")]
@@ -169,7 +178,12 @@ fn read_patch(found: [Text]) -> Patch {
     for step in 0..count { dots.push(a + line_to_next.scale(F64(step) / F64(count))) }
   }
 
-  Patch { tag: read_label(values(found[5], tag), is_bold: true), polygon, dots }
+  stroke = Stroke { color: found[2], width: number(found[3]), dashes: found[4] }
+  Patch { tag: read_label(values(found[5], tag), found[0], is_bold: true), stroke, polygon, dots }
+}
+
+fn read_tint(found: [Text], is_late: Bool) -> Tint {
+  Tint { polygon: read_path(found[0]), color: found[1], opacity: number(found[2]), is_late }
 }
 
 // A path is one closed loop of quarter circles, with straight lines between them.

@@ -135,6 +135,25 @@ test "a title is shown whole, above the picture, however wide or tall it is" {
   expect faults(picture, members) == [] and Picture.of(picture).title?.text == title
 }
 
+test "groups take twelve colors in the order of their names, then dashes, dots, and start again" {
+  // Each group is larger than the one before, so they aren't drawn in the order of their names.
+  names = List.filled_by(40, group => "G{group}")
+  members = List.filled_by(40, index => Member { name: "{index}", groups: names[index..] })
+  patches = Picture.of(draw_shuffled(members, 0)).patches
+  strokes = Map.of(patches, patch => (patch.tag.name, patch.stroke))
+  expect Set.of(names[..12].map(name => strokes[name].color)).size == 12
+  expect strokes["G0"].color == colors[0]
+  for group, name in names {
+    expect strokes[name].color == strokes[names[group % 12]].color
+    expect strokes[name].dashes == ["none", "9 4", "3 3", "none"][group / 12]
+  }
+}
+
+test "every style can be told from the others, and its name can be read" {
+  members = List.filled_by(36, index => Member { name: "{index}", groups: ["G{index}"] })
+  expect faults(draw_shuffled(members, 0), members) == []
+}
+
 test "the inspection notices a picture that's wrong" {
   members = members_of([0b01, 0b11])
   picture = draw_shuffled(members, 0)
@@ -170,4 +189,21 @@ test "the inspection notices words that are out of place" {
   expect faults(picture.replace("y='-19'", "y='-50'"), members) == ["the title is badly written"]
   expect faults(picture.replace("y='-19'", "y='19'"), members)
     == ["the title runs into the picture"]
+}
+
+test "the inspection notices paint that hides or confuses" {
+  members = members_of([0b01, 0b11])
+  picture = draw_shuffled(members, 0)
+  tints = picture.lines().filter(line => line.contains("class='tint'")).join("\n") + "\n"
+  without_tints = picture.replace(tints, "")
+  expect faults(without_tints, members) == ["the tints don't match the outlines"]
+  expect faults(without_tints.replace("</svg>", "{tints}</svg>"), members)
+    == ["a tint is painted over the picture"]
+  expect faults(picture.replace("'0.08'", "'1'"), members) == ["a tint isn't light"]
+  expect faults(picture.replace(colors[1], colors[0]), members) == ["Basic looks like A"]
+  expect faults(picture.replace(colors[0], "#eee"), members)
+    == ["A is badly written", "A is badly drawn"]
+  expect faults(picture.replace("rx='10' fill='{colors[0]}'", "rx='10' fill='#000'"), members)
+    == ["A isn't in its outline's color"]
+  expect faults(picture.replace(">Basic<", ">A<"), members).has("A has two styles")
 }
