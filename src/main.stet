@@ -26,13 +26,23 @@ Options is cli.Cli {
 // Each case holds the message for the user.
 type Failure = bad_input(Text) | cannot_start(Text) | write_failed(Text)
 
+const would_overwrite = "the picture would overwrite the input"
+
 fn read_input(options: Options) -> List<u8> {
   source = options.file?.path()
-  if source is some(input) and options.out is some(out) and io.is_same_file(input, out.path()) {
-    fail Failure.cannot_start("the picture would overwrite the input")
+  out = options.out?.path() else return io.reader_or_stdin(source).read_all()
+  if source is some(input) {
+    if io.is_same_file(input, out) { fail Failure.cannot_start(would_overwrite) }
+    return io.reader(input).read_all()
   }
 
-  io.reader_or_stdin(source).read_all()
+  // Standard input is a file too, after `< FILE`.
+  file = io.open_stdin() else return io.read_stdin()
+  if io.stat(out) is some(existing) and existing.is_same_file(file.stat()) {
+    fail Failure.cannot_start(would_overwrite)
+  }
+
+  file.read_all()
 }
 
 fn read_title(options: Options) -> Text? {

@@ -1,5 +1,5 @@
 // These tests run the real main on a simulated machine.
-import server/scenarios { CommandResult, read_file, run_command }
+import server/scenarios { CommandResult, check_all_or_nothing, read_file, run_command, write_file }
 
 const plans = "Free: Boards\nPro: Boards, R&D <beta>\n"
 
@@ -49,5 +49,22 @@ test "each failure has its message and exit code, and saves nothing" with scenar
     expect run_command("in -o ./in") == failure(2, "the picture would overwrite the input")
     expect run_command("in -o x/out.svg") == failure(3, "\"x/out.svg\": no such file or folder")
     expect read_file("out.svg") is none and read_file("in") == plans
+  })
+}
+
+test "bad input leaves an existing picture as it was" with scenarios {
+  with_tool(() => {
+    write_file("out.svg", "old")
+    expect run_command("-o out.svg", input: "X: a\nY:").exit_code == 1
+    expect run_command("x -o out.svg").exit_code == 2
+    expect run_command("in --title= -o out.svg").exit_code == 2
+    expect read_file("out.svg") == "old"
+  })
+}
+
+test "a kill or a failing disk leaves the old picture or the whole new one" with scenarios {
+  with_tool(() => {
+    write_file("out.svg", "old")
+    check_all_or_nothing("in --effort 0 -o out.svg")
   })
 }
