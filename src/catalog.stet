@@ -34,6 +34,11 @@ pub fn InputError.message(self) -> Text {
 }
 
 pub fn parse(input: [u8]) -> Catalog {
+  // However often a name is listed, it's one item or one group.
+  claim if succeeds {
+    result.items.all_distinct(item => item.name) and result.groups.all_distinct(name => name)
+  }
+
   var reader = Reader {}, line_number = 0
   for line in (input.strip_prefix("\u{feff}") else input).split('\n') {
     line_number += 1

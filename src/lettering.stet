@@ -36,6 +36,10 @@ pub fn caption(name: Str, style: Style) -> Caption {
 
 // Sets the names in as few columns as keep the block from being much taller than it's wide.
 pub fn block(names: [Text]) -> Block {
+  // Each name has one card.
+  claim result.cards.size == names.size
+  claim every index, card in result.cards { card.caption == caption(names[index], :item) }
+
   captions = names.map(name => caption(name, :item))
   for columns in 1..captions.size {
     candidate = in_columns(captions, columns)
@@ -48,6 +52,8 @@ pub fn block(names: [Text]) -> Block {
 }
 
 fn in_columns(captions: [Caption], columns: Int) -> Block {
+  claim result.cards.map(card => card.caption) == captions
+
   var widths = List.filled(columns, 0)
   for index, each in captions {
     widths[index % columns] = max(widths[index % columns], each.extent.width)
@@ -55,9 +61,15 @@ fn in_columns(captions: [Caption], columns: Int) -> Block {
 
   var cards = List<Card>(), top = 0
   for row in captions.chunks(columns) {
+    invariant cards.map(card => card.caption) + _rest.remaining().flat_map(chunk => chunk)
+      == captions
+
+    spec above = cards.map(card => card.caption)
     var left = 0, height = 0
     for each in row { height = max(height, each.extent.height) }
     for column, each in row {
+      invariant cards.map(card => card.caption) == above + row[..column]
+
       cards.push(Card { caption: each, rect: Rect { left, top, width: widths[column], height } })
       left += widths[column] + card_gap
     }
