@@ -4,17 +4,17 @@ import ./clusters { Cluster }
 import ./lettering { Block, Caption }
 import ./relations { Relations }
 
-pub data Content {
-  clusters: List<Cluster>,
-  blocks: List<Block>,  // one for each cluster
-  tags: List<Caption>,  // each group's name
-  relations: Relations,
+pub type Content {
+  pub readonly clusters: List<Cluster>,
+  pub readonly blocks: List<Block>,  // one for each cluster
+  pub readonly tags: List<Caption>,  // each group's name
+  pub readonly relations: Relations,
 }
+  claim @blocks.size == @clusters.size == @relations.memberships.size
 
 pub fn Content.of(catalog: Catalog) -> Content {
   // Every item is in exactly one cluster, and has one card in that cluster's block.
   claim is_permutation(result.clusters.flat_map(cluster => cluster.items), catalog.items)
-  claim result.blocks.size == result.clusters.size
   claim every index, cluster in result.clusters {
     result.blocks[index].cards.size == cluster.items.size
       and every position, card in result.blocks[index].cards {
@@ -23,7 +23,6 @@ pub fn Content.of(catalog: Catalog) -> Content {
   }
 
   // The memberships that the regions are true to are those of the items.
-  claim result.relations.memberships.size == result.clusters.size
   claim every index, cluster in result.clusters {
     every item in cluster.items {
       every group: Size {

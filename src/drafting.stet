@@ -6,6 +6,8 @@ import ./geometry { Point, Side }
 import ./grid { Grid }
 
 pub fn draft(memberships: [BitSet], steps: Int, edit rng: random.Rng) -> Grid {
+  claim result.cluster_count == memberships.size
+
   var grid = Grid.in_order(memberships.size)
   schedule = Schedule { steps, hot: 1.5, cold: 0.15 }
   for step in 0..steps {

@@ -1,4 +1,5 @@
 import bitset { BitSet }
+import ./samples { grid_of }
 
 // Each word is a cell: the letters of a cluster's groups, "-" for a cluster in none, or "." for no
 // cluster. Returns the region of one group, with a # for each of its cells, gutters included.
@@ -13,8 +14,7 @@ fn region(letter: u8, rows: [Str]) -> List<Text> {
   }
 
   relations = Relations.of(memberships, group_count)
-  territory =
-    grow(relations, Grid { columns: occupants.size / rows.size, rows: rows.size, occupants })
+  territory = grow(relations, grid_of(occupants.size / rows.size, occupants))
   List.filled_by(territory.grid.rows, y => {
     List
       .filled_by(territory.grid.columns, x => if territory.holds(letter - 'a', Point { x, y }) {

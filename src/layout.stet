@@ -26,6 +26,9 @@ pub data Layout {
 }
 
 pub fn Layout.of(content: Content, placement: Grid) -> Layout {
+  // The grid has all of the content's clusters.
+  proved require placement.cluster_count == content.clusters.size
+
   territory = growth.grow(content.relations, placement)
   grid = territory.grid
   var tracks = Tracks.new(grid.columns, grid.rows)

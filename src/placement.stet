@@ -38,6 +38,8 @@ fn attempt(content: Content, effort: Size, edit rng: random.Rng) -> Layout {
 
 // Tries small changes, judging each by the picture that it gives, and returns the best picture.
 fn refine(content: Content, take draft: Grid, steps: Int, edit rng: random.Rng) -> Layout {
+  proved require draft.cluster_count == content.clusters.size
+
   var grid = draft, best = Layout.of(content, grid)
   var grid_cost = cost(best), best_cost = grid_cost
   schedule = Schedule { steps, hot: 250.0, cold: 15.0 }
@@ -60,6 +62,8 @@ fn refine(content: Content, take draft: Grid, steps: Int, edit rng: random.Rng) 
 
 // Mostly moves one cluster, and sometimes swaps its whole row or column with another.
 fn changed(take original: Grid, edit rng: random.Rng) -> Grid {
+  claim result.cluster_count == (old original).cluster_count
+
   var grid = original, from = grid.random_cell(edit rng)
   while grid.occupant(from) is none { from = grid.random_cell(edit rng) }
   to = grid.random_cell(edit rng)

@@ -4,6 +4,7 @@ import ./grid { Grid }
 import ./inspection { Member, faults, patch_names }
 import ./picture { Picture }
 import ./placement { Search }
+import ./samples { grid_of }
 
 const group_names: List<Text> = [
   "A",
@@ -41,9 +42,10 @@ fn content_of(members: [Member]) -> Content {
 // The rules mustn't depend on a good placement, so this takes any.
 fn draw_shuffled(members: [Member], seed: Int, title: Str? = none) -> Text {
   content = content_of(members)
-  var grid = Grid.in_order(content.clusters.size), rng = random.new(seed)
-  rng.shuffle(edit grid.occupants)
-  render(content, Layout.of(content, grid), title)
+  in_order = Grid.in_order(content.clusters.size)
+  var occupants = copy in_order.occupants, rng = random.new(seed)
+  rng.shuffle(edit occupants)
+  render(content, Layout.of(content, grid_of(in_order.columns, occupants)), title)
 }
 
 test "a picture keeps every rule, wherever the clusters are" (masks: Masks, seed: Int) {

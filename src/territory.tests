@@ -1,9 +1,11 @@
+import ./samples { grid_of }
+
 // Group 0 contains group 1, and group 2 shares nothing with them.
 fn sample() -> Relations {
   Relations.of([BitSet.of([0, 1]), BitSet.of([0]), BitSet.of([2])], 3)
 }
 
-fn in_a_row() -> Grid { Grid { columns: 4, rows: 1, occupants: [0, 1, 2, none] } }
+fn in_a_row() -> Grid { grid_of(4, [0, 1, 2, none]) }
 
 const spare = Point { x: 3, y: 0 }
 

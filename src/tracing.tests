@@ -4,10 +4,13 @@ import ./relations { Relations }
 
 // Traces the cells that are marked with #.
 fn borders_of(rows: [Str]) -> List<Border> {
-  occupants: List<Size?> =
-    rows.join("").bytes.map(mark => if mark == '#' { some(Size(0)) } else { none })
-  relations = Relations.of([BitSet.of([0])], 1)
-  trace(Territory.new(relations, Grid { columns: rows[0].size, rows: rows.size, occupants }))
+  var grid = Grid.empty(rows[0].size, rows.size)
+  for index, mark in rows.join("").bytes {
+    if mark == '#' { grid.add_cluster(grid.cell(index)) }
+  }
+
+  relations = Relations.of(List.filled(grid.cluster_count, BitSet.of([0])), 1)
+  trace(Territory.new(relations, grid))
 }
 
 fn length(edge: Edge) -> Int {

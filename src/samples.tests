@@ -1,0 +1,10 @@
+// Builds the inputs that several modules' tests share.
+import ./grid { Grid }
+
+// `occupants` goes row by row, and has to hold each cluster from 0 upward once.
+pub fn grid_of(columns: Int, occupants: [Size?]) -> Grid {
+  var grid = Grid.empty(columns, occupants.size / columns)
+  while occupants.find(grid.cluster_count) is some(index) { grid.add_cluster(grid.cell(index)) }
+  expect grid.occupants == occupants
+  grid
+}
