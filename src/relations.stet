@@ -32,17 +32,23 @@ pub type Relations {
     }
   }
 
+  // `outer_first` has each group once, and none comes before a group that it goes inside.
+  claim every group: Size {
+    @outer_first.count_of(group) == Int(group < @overlapping.size)
+  }
+  claim every later in 0..@outer_first.size {
+    every earlier in 0..later {
+      not goes_inside(@memberships, @outer_first[earlier], @outer_first[later])
+    }
+  }
+
 pub fn Relations.of(memberships: [BitSet], group_count: Size) -> Relations {
   claim identical(result.memberships, memberships) and result.group_count() == group_count
 
   overlapping = List.filled_by(group_count, group => overlapping_with(memberships, group))
   supersets = List.filled_by(group_count, group => supersets_of(memberships, group, group_count))
   containers = List.filled_by(group_count, group => containers_of(supersets, group))
-
-  // A container is in more clusters than what it contains, or in as many and was named first.
-  outer_first = List
-    .filled_by(group_count, group => Size(group))
-    .sorted_by(group => -memberships.count(groups => groups.has(group)))
+  outer_first = outer_first_of(memberships, group_count)
   Relations { memberships, overlapping, containers, outer_first }
 }
 
@@ -87,4 +93,30 @@ fn containers_of(supersets: [BitSet], group: Size) -> BitSet {
   }
 
   found
+}
+
+fn outer_first_of(memberships: [BitSet], group_count: Size) -> List<Size> {
+  claim every group: Size { result.count_of(group) == Int(group < group_count) }
+  claim every later in 0..result.size {
+    every earlier in 0..later { not goes_inside(memberships, result[earlier], result[later]) }
+  }
+
+  // A container is in more clusters than what it contains, or in as many and was named first.
+  in_order = List.filled_by(group_count, group => Size(group))
+  prove every group: Size { in_order.count_of(group) == Int(group < group_count) }
+  sorted = in_order.sorted_by(group => (-memberships.count(groups => groups.has(group)), group))
+  prove every later in 0..sorted.size {
+    every earlier in 0..later { not goes_inside(memberships, sorted[earlier], sorted[later]) }
+  } by {
+    subset_is_smaller(memberships, sorted[earlier], sorted[later])
+  }
+
+  sorted
+}
+
+proof fn subset_is_smaller(memberships: [BitSet], inner: Int, outer: Int) {
+  claim if is_subset(memberships, inner, outer) {
+    memberships.count(groups => groups.has(inner)) + Int(not is_subset(memberships, outer, inner))
+      <= memberships.count(groups => groups.has(outer))
+  }
 }

@@ -1,5 +1,6 @@
 // Follows the border of each patch of a region, on the grid.
 import ./geometry { Point, Side }
+import ./relations { goes_inside }
 import ./territory { Territory }
 
 // A straight stretch of border, along one side of the cells from `first` to `last`.
@@ -10,10 +11,26 @@ pub data Border { group: Size, edges: List<Edge> }
 
 // Returns the borders of all patches, those of containers before those of what they contain.
 pub fn trace(territory: Territory) -> List<Border> {
-  territory.relations.outer_first.flat_map(group => trace_group(territory, group))
+  claim every later in 0..result.size {
+    every earlier in 0..later {
+      not goes_inside(territory.relations.memberships, result[earlier].group, result[later].group)
+    }
+  }
+
+  order = territory.relations.outer_first
+  var borders = List<Border>()
+  for position, group in order {
+    invariant every border in borders { order[..position].has(border.group) }
+
+    borders.append(trace_group(territory, group))
+  }
+
+  borders
 }
 
 pub fn trace_group(territory: Territory, group: Size) -> List<Border> {
+  claim every border in result { border.group == group }
+
   grid = territory.grid
   var borders = List<Border>(), is_traced = List.filled(grid.occupants.size, false)
   for y in 0..grid.rows {
