@@ -3,9 +3,12 @@ import ./content { Content }
 import ./geometry { Extent, Point, Rect }
 import ./grid { Grid, is_gutter }
 import ./growth
+import ./lanes { gap }
+import ./lettering { Caption }
+import ./relations { goes_inside }
 import ./territory { Territory }
-import ./tracing { Border }
-import ./tracks { Tracks }
+import ./tracing { Border, Edge }
+import ./tracks { Tracks, share_a_border }
 
 pub const stroke_width = 2
 
@@ -41,13 +44,7 @@ pub fn Layout.of(content: Content, placement: Grid) -> Layout {
     })
   }
 
-  // Containers are traced first, so they get the outer lanes.
-  var routes = List<Route>()
-  for border in take tracing.trace(territory) {
-    tag = content.tags[border.group].extent
-    routes.push(find_lanes(edit tracks, territory, border, tag))
-  }
-
+  routes = find_routes(edit tracks, territory, content.tags)
   extent = tracks.line_up()
   var blocks = List.filled(content.blocks.size, Point { x: 0, y: 0 })
   for index, occupant in grid.occupants {
@@ -64,18 +61,90 @@ data Route { border: Border, depths: List<Int>, tag: Extent, tag_place: TagPlace
 // The tag goes on this edge, above this cell.
 data TagPlace { edge: Int, cell: Point }
 
+// Wherever the two share a border, `inner` is further in than `outer`, with a gap between them.
+spec fn keeps_inside(inner: Route, outer: Route) -> Bool {
+  every i in 0..min(inner.border.edges.size, inner.depths.size) {
+    every o in 0..min(outer.border.edges.size, outer.depths.size) {
+      if share_a_border(outer.border.edges[o], inner.border.edges[i]) {
+        inner.depths[i] >= outer.depths[o] + gap
+      }
+    }
+  }
+}
+
+spec fn has_lanes(tracks: Tracks, route: Route) -> Bool {
+  route.depths.size == route.border.edges.size
+    and every index, edge in route.border.edges { tracks.has_lane(edge, route.depths[index]) }
+}
+
+// Containers are traced first, so they get the outer lanes.
+fn find_routes(edit tracks: Tracks, territory: Territory, tags: [Caption]) -> List<Route> {
+  claim result.map(route => route.border) == tracing.trace(territory)
+  claim every route in result { has_lanes(tracks, route) }
+
+  // No two outlines run along each other.
+  claim every later in 0..result.size {
+    every earlier in 0..later { keeps_inside(result[later], result[earlier]) }
+  }
+
+  // A contained group's outline is inside its container's.
+  claim every inner in result {
+    every outer in result {
+      if goes_inside(territory.relations.memberships, inner.border.group, outer.border.group) {
+        keeps_inside(inner, outer)
+      }
+    }
+  }
+
+  borders = tracing.trace(territory)
+  spec traced = borders
+  var routes = List<Route>()
+  for index, border in take borders {
+    invariant routes.size == index
+    invariant every at, route in routes { route.border == traced[at] }
+    invariant every route in routes { has_lanes(tracks, route) }
+    invariant every later in 0..routes.size {
+      every earlier in 0..later { keeps_inside(routes[later], routes[earlier]) }
+    }
+
+    tag = tags[border.group].extent
+    routes.push(find_lanes(edit tracks, territory, border, tag))
+  }
+
+  routes
+}
+
 fn find_lanes(
   edit tracks: Tracks,
   territory: Territory,
   take border: Border,
   tag: Extent,
 ) -> Route {
+  claim result.border == old border and has_lanes(tracks, result)
+  claim every earlier: Route {
+    if has_lanes(old tracks, earlier) {
+      has_lanes(tracks, earlier) and keeps_inside(result, earlier)
+    }
+  }
+
   tag_place = place_tag(territory, border)
   tracks.make_room(tag_place.cell, Extent { width: tag.width + 2 * margin, height: 0 })
 
   // The tag's edge takes a lane as thick as the tag, so no other outline can run behind it.
   var depths = List<Int>()
   for index, edge in border.edges {
+    invariant depths.size == index
+    invariant every done in 0..index { tracks.has_lane(border.edges[done], depths[done]) }
+    invariant every earlier: Edge {
+      every depth: Int {
+        if (old tracks).has_lane(earlier, depth) {
+          tracks.has_lane(earlier, depth) and every done in 0..index {
+            if share_a_border(earlier, border.edges[done]) { depths[done] >= depth + gap }
+          }
+        }
+      }
+    }
+
     depths.push(
       tracks.add_edge(edge, if index == tag_place.edge { tag.height } else { stroke_width })
     )

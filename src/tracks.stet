@@ -1,6 +1,6 @@
 // Sizes the grid's rows and columns to hold what's in them and the outlines along their sides.
 import ./geometry { Extent, Point, Rect, Side }
-import ./lanes { Lanes }
+import ./lanes { Band, Lanes, gap }
 import ./tracing { Edge }
 
 // The narrowest that a region gets between its own outlines, in pixels.
@@ -21,17 +21,77 @@ fn Track.end(self) -> Int { @room_start() + @room + @after.depth }
 // Positions are only final once `line_up` has been called.
 pub type Tracks { columns: List<Track>, rows: List<Track> }
 
+// Two edges share a border if they follow the same side of a row or a column, and overlap there.
+pub spec fn share_a_border(a: Edge, b: Edge) -> Bool {
+  a.side == b.side
+    and line_of(a) == line_of(b)
+    and start_of(a) <= end_of(b)
+    and start_of(b) <= end_of(a)
+}
+
+spec fn line_of(edge: Edge) -> Int {
+  if edge.side is :top | :bottom { edge.first.y } else { edge.first.x }
+}
+
+// These are the grid lines across the edge's two ends.
+spec fn start_of(edge: Edge) -> Int {
+  if edge.side is :top | :bottom {
+    min(edge.first.x, edge.last.x)
+  } else {
+    min(edge.first.y, edge.last.y)
+  }
+}
+
+spec fn end_of(edge: Edge) -> Int {
+  1
+    + if edge.side is :top | :bottom {
+      max(edge.first.x, edge.last.x)
+    } else {
+      max(edge.first.y, edge.last.y)
+    }
+}
+
+// Returns true if a lane has been set aside for this edge at this depth.
+pub spec fn Tracks.has_lane(self, edge: Edge, depth: Int) -> Bool {
+  any band in @bands_along(edge.side, line_of(edge)) {
+    band.from == start_of(edge) and band.to == end_of(edge) and band.near <= depth <= band.far
+  }
+}
+
+spec fn Tracks.bands_along(self, side: Side, line: Int) -> [Band] {
+  track = (if side is :top | :bottom { @rows.get(line) } else { @columns.get(line) }) else return []
+  if side is :top | :left { track.before.bands } else { track.after.bands }
+}
+
 pub fn Tracks.new(columns: Int, rows: Int) -> Tracks {
   Tracks { columns: List.filled(columns, Track {}), rows: List.filled(rows, Track {}) }
 }
 
 pub fn Tracks.make_room(edit self, cell: Point, extent: Extent) {
+  claim every edge: Edge {
+    every depth: Int {
+      if (old self).has_lane(edge, depth) { @has_lane(edge, depth) }
+    }
+  }
+
   @columns[cell.x].room = max(@columns[cell.x].room, extent.width)
   @rows[cell.y].room = max(@rows[cell.y].room, extent.height)
 }
 
 // Finds a lane for the edge, and returns how far that is from the grid line.
 pub fn Tracks.add_edge(edit self, edge: Edge, thickness: Size) -> Int {
+  claim @has_lane(edge, result)
+
+  // Earlier edges keep their lanes, and this one is further in than any that it shares a border
+  // with.
+  claim every earlier: Edge {
+    every depth: Int {
+      if (old self).has_lane(earlier, depth) {
+        @has_lane(earlier, depth) and (result >= depth + gap or not share_a_border(earlier, edge))
+      }
+    }
+  }
+
   Edge { side, first, last } = edge
   (a, b) = if side.is_horizontal() { (first.x, last.x) } else { (first.y, last.y) }
   edit track = if side.is_horizontal() { @rows[first.y] } else { @columns[first.x] }
