@@ -9,8 +9,20 @@ pub data Edge { side: Side, first: Point, last: Point }
 // The edges go clockwise, from the top of the patch's first cell in reading order.
 pub data Border { group: Size, edges: List<Edge> }
 
+// Returns true if the border has its patch on the inside. It then turns right four times more than
+// it turns left, while the border of a hole does the opposite.
+pub fn Border.is_outer(self) -> Bool {
+  var right_turns = 0
+  for index, edge in @edges {
+    if @edges[(index + 1) % @edges.size].side == edge.side.clockwise() { right_turns += 1 }
+  }
+
+  right_turns - (@edges.size - right_turns) == 4
+}
+
 // Returns the borders of all patches, those of containers before those of what they contain.
 pub fn trace(territory: Territory) -> List<Border> {
+  claim every border in result { border.is_outer() }
   claim every later in 0..result.size {
     every earlier in 0..later {
       not goes_inside(territory.relations.memberships, result[earlier].group, result[later].group)
@@ -22,7 +34,11 @@ pub fn trace(territory: Territory) -> List<Border> {
   for position, group in order {
     invariant every border in borders { order[..position].has(border.group) }
 
-    borders.append(trace_group(territory, group))
+    for border in take trace_group(territory, group) {
+      // A hole would be drawn as one more patch, around whatever is in it.
+      if not border.is_outer() { panic("a region has a hole") }
+      borders.push(border)
+    }
   }
 
   borders

@@ -1,4 +1,5 @@
 import bitset { BitSet }
+import ./flooding
 import ./grid { Grid }
 import ./relations { Relations }
 
@@ -10,7 +11,7 @@ fn borders_of(rows: [Str]) -> List<Border> {
   }
 
   relations = Relations.of(List.filled(grid.cluster_count, BitSet.of([0])), 1)
-  trace(Territory.new(relations, grid))
+  trace_group(Territory.new(relations, grid), 0)
 }
 
 fn length(edge: Edge) -> Int {
@@ -48,5 +49,19 @@ test "every side between a member and an outsider is traced once, in any shape o
     }
 
     expect borders_of(rows.map(row => row[..])).sum(border => border.edges.sum(length)) == walls
+  }
+}
+
+test "a border isn't an outer one exactly when it's a hole's, in any shape of 4 by 4" {
+  for mask in 0..1 << 16 {
+    rows = List.filled_by(
+      4,
+      y => List
+        .filled_by(4, x => if ((mask >> (4 * y + x)) & 1) == 1 { "#" } else { "." })
+        .join(""),
+    )
+    borders = borders_of(rows.map(row => row[..]))
+    expect borders.count(border => border.is_outer()) == flooding.patch_count(rows)
+    expect borders.count(border => not border.is_outer()) == flooding.hole_count(rows)
   }
 }
