@@ -1,10 +1,9 @@
 import random
 import ./catalog
-import ./grid { Grid }
 import ./inspection { Member, faults, patch_names }
 import ./picture { Picture }
 import ./placement { Search }
-import ./samples { grid_of }
+import ./samples { shuffled_grid }
 
 const group_names: List<Text> = [
   "A",
@@ -42,10 +41,8 @@ fn content_of(members: [Member]) -> Content {
 // The rules mustn't depend on a good placement, so this takes any.
 fn draw_shuffled(members: [Member], seed: Int, title: Str? = none) -> Text {
   content = content_of(members)
-  in_order = Grid.in_order(content.clusters.size)
-  var occupants = copy in_order.occupants, rng = random.new(seed)
-  rng.shuffle(edit occupants)
-  render(content, Layout.of(content, grid_of(in_order.columns, occupants)), title)
+  var rng = random.new(seed)
+  render(content, Layout.of(content, shuffled_grid(content.clusters.size, edit rng)), title)
 }
 
 test "a picture keeps every rule, wherever the clusters are" (masks: Masks, seed: Int) {
