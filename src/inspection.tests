@@ -14,6 +14,12 @@ pub fn faults(svg: Str, members: [Member]) -> List<Text> {
     + paint_faults(drawn)
 }
 
+// Only checks which outlines each item is inside, which is quick enough for a large picture.
+pub fn membership_faults(svg: Str, members: [Member]) -> List<Text> {
+  drawn = Picture.of(svg)
+  item_faults(drawn.items, drawn.patches, members)
+}
+
 // Returns the name on each patch.
 pub fn patch_names(svg: Str) -> List<Text> { Picture.of(svg).patches.map(patch => patch.tag.name) }
 

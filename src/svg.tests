@@ -1,6 +1,6 @@
 import random
 import ./catalog
-import ./inspection { Member, faults, patch_names }
+import ./inspection { Member, faults, membership_faults, patch_names }
 import ./picture { Picture }
 import ./placement { Search }
 import ./samples { shuffled_grid }
@@ -83,6 +83,13 @@ test "a tangle of many groups keeps every rule" (groups: GroupCount, items: Item
   set_time_limit(120s)
   members = random_members(groups, items, 1.0 + F64(seed.floor_mod(3)), seed)
   expect faults(draw_shuffled(members, seed), members) == []
+}
+
+test "each of 500 items is inside exactly its own outlines" {
+  set_time_limit(120s)
+  (groups, spread) = each((9, 6.0), (30, 2.0))
+  members = random_members(groups, 500, spread, 1)
+  expect membership_faults(draw_shuffled(members, 1), members) == []
 }
 
 test "two corners that cross don't merge into one line" {
