@@ -9,6 +9,10 @@ import ./tracing
 
 // A region can only go where its containers have been, so each stage takes containers first.
 pub fn grow(relations: Relations, placement: Grid) -> Territory {
+  // What's proved of a Territory is about these groups and all of these clusters.
+  claim identical(result.relations, relations)
+    and result.grid.cluster_count == placement.cluster_count
+
   var regions = Regions.new(Territory.new(relations, placement.with_gutters()))
   for group in relations.outer_first { link_neighbors(edit regions, group) }
   for group in relations.outer_first { corridors.join_patches(edit regions, group) }
