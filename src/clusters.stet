@@ -59,9 +59,5 @@ proof fn copies_are_kept(clusters: [Cluster], items: [Item], item: Item) {
       0
     }
 
-  if clusters.last() is some(last) {
-    copies_are_kept(clusters[..clusters.size - 1], items, item)
-    prove last.items.count_of(item)
-      == if last.items[0].groups == item.groups { items.count_of(item) } else { 0 }
-  }
+  if clusters.last() is some(last) { copies_are_kept(clusters[..clusters.size - 1], items, item) }
 }

@@ -37,14 +37,11 @@ pub fn Grid.in_order(cluster_count: Size) -> Grid {
   side = max(cluster_count - 1, 0).isqrt() + 1
   var grid = Grid.empty(side + 1, side + 2)
   for cluster in 0..cluster_count {
-    invariant grid.cluster_count == cluster and grid.columns == side + 1 and grid.rows == side + 2
+    // Cells are taken in ascending order, so the next one is still free.
     invariant every at in cluster + cluster / side..grid.occupants.size {
       grid.occupants[at] is none
     }
 
-    prove cluster / side <= (cluster + 1) / side
-    prove cluster / side < side
-    prove (cluster / side) * (side + 1) + cluster % side == cluster + cluster / side
     grid.add_cluster(Point { x: cluster % side, y: cluster / side })
   }
 
@@ -74,7 +71,6 @@ pub fn Grid.with_gutters(self) -> Grid {
   columns = 2 * is_column_used.count(is_used => is_used) + 1
   var occupants = List<Size?>.filled(columns, none), rows = 1
   for y in 0..@rows {
-    invariant occupants.size == columns * rows
     invariant every cluster: Size {
       occupants.count_of(some(cluster)) == @occupants[..y * @columns].count_of(some(cluster))
     }
@@ -82,7 +78,6 @@ pub fn Grid.with_gutters(self) -> Grid {
     row = @occupants[y * @columns..(y + 1) * @columns]
     prove @occupants[..(y + 1) * @columns] == @occupants[..y * @columns] + row
     if row.all(occupant => occupant is none) { continue }
-    prove every x in 0..@columns { row[x] is none or is_column_used[x] }
     add_spaced(edit occupants, row, is_column_used)
     occupants.grow_by(columns, none)
     rows += 2

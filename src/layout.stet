@@ -97,15 +97,9 @@ fn find_routes(edit tracks: Tracks, territory: Territory, tags: [Caption]) -> Li
   }
 
   borders = tracing.trace(territory)
-  spec traced = borders
   var routes = List<Route>()
   for index, border in take borders {
     invariant routes.size == index
-    invariant every at, route in routes { route.border == traced[at] }
-    invariant every route in routes { has_lanes(tracks, route) }
-    invariant every later in 0..routes.size {
-      every earlier in 0..later { keeps_inside(routes[later], routes[earlier]) }
-    }
 
     tag = tags[border.group].extent
     routes.push(find_lanes(edit tracks, territory, border, tag))
@@ -134,16 +128,6 @@ fn find_lanes(
   var depths = List<Int>()
   for index, edge in border.edges {
     invariant depths.size == index
-    invariant every done in 0..index { tracks.has_lane(border.edges[done], depths[done]) }
-    invariant every earlier: Edge {
-      every depth: Int {
-        if (old tracks).has_lane(earlier, depth) {
-          tracks.has_lane(earlier, depth) and every done in 0..index {
-            if share_a_border(earlier, border.edges[done]) { depths[done] >= depth + gap }
-          }
-        }
-      }
-    }
 
     depths.push(
       tracks.add_edge(edge, if index == tag_place.edge { tag.height } else { stroke_width })

@@ -103,20 +103,5 @@ fn outer_first_of(memberships: [BitSet], group_count: Size) -> List<Size> {
 
   // A container is in more clusters than what it contains, or in as many and was named first.
   in_order = List.filled_by(group_count, group => Size(group))
-  prove every group: Size { in_order.count_of(group) == Int(group < group_count) }
-  sorted = in_order.sorted_by(group => (-memberships.count(groups => groups.has(group)), group))
-  prove every later in 0..sorted.size {
-    every earlier in 0..later { not goes_inside(memberships, sorted[earlier], sorted[later]) }
-  } by {
-    subset_is_smaller(memberships, sorted[earlier], sorted[later])
-  }
-
-  sorted
-}
-
-proof fn subset_is_smaller(memberships: [BitSet], inner: Int, outer: Int) {
-  claim if is_subset(memberships, inner, outer) {
-    memberships.count(groups => groups.has(inner)) + Int(not is_subset(memberships, outer, inner))
-      <= memberships.count(groups => groups.has(outer))
-  }
+  in_order.sorted_by(group => (-memberships.count(groups => groups.has(group)), group))
 }

@@ -43,12 +43,11 @@ spec fn start_of(edge: Edge) -> Int {
 }
 
 spec fn end_of(edge: Edge) -> Int {
-  1
-    + if edge.side is :top | :bottom {
-      max(edge.first.x, edge.last.x)
-    } else {
-      max(edge.first.y, edge.last.y)
-    }
+  if edge.side is :top | :bottom {
+    max(edge.first.x, edge.last.x) + 1
+  } else {
+    max(edge.first.y, edge.last.y) + 1
+  }
 }
 
 // Returns true if a lane has been set aside for this edge at this depth.
