@@ -20,11 +20,13 @@
 - Of two groups with the same items, the one that's named first is drawn outside.
 - Two groups that share an item may also overlap in places that have no items.
 - Names are case-sensitive. Runs of white space count as one space, and canonically equivalent Unicode
-  spellings are one name. A name can't be blank or hold a control character.
+  spellings are one name. A name can't be blank or hold a control character. One that has only
+  invisible characters, such as a zero-width space, is blank.
 - A group may be named on several lines, an item that's listed twice counts once, and a line may end
   with a comma. An input with no items is refused.
 - Items with the same memberships keep the order of the input. Long names wrap at spaces, and are
   never shortened.
 - Groups take twelve colors in the order in which they're named. Later groups reuse them with dashed
   and then dotted lines, and after 36 the styles repeat.
-- The output may not be the input file. A run that fails leaves an existing picture as it was.
+- The output may not be the input file, even if that's given as `< FILE`. A run that fails leaves an
+  existing picture as it was.

@@ -53,10 +53,12 @@ pub fn parse(input: [u8]) -> Catalog {
 // Returns a name as it's drawn and compared, so that two spellings that look alike are one name.
 pub fn tidy_name(text: Str) -> Text {
   name = unicode.nfc(unicode.words(text).join(" "))
-  if name.is_empty() { fail Problem.blank_name }
+  if name.chars.all(is_invisible) { fail Problem.blank_name }
   if name.chars.any(is_unprintable) { fail Problem.unprintable }
   name
 }
+
+fn is_invisible(c: Char) -> Bool { c.is_space() or unicode.is_default_ignorable(c) }
 
 // Returns true for control characters, and for the two others that XML can't hold.
 fn is_unprintable(c: Char) -> Bool {

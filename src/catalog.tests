@@ -33,6 +33,12 @@ test "names that look alike are the same name, but case matters" {
     == ["caf\u{e9} bar<X Y>", "Caf\u{e9} bar<Y>"]
 }
 
+test "a name that would show nothing is blank, but a joiner inside a name is kept" {
+  expect parse("X: \u{200b}") fails InputError { problem: :blank_name, line: 1 }
+  expect parse("\u{ad} \u{2060}: a") fails InputError { problem: :blank_name, line: 1 }
+  expect summary("X: a\u{200d}b") == ["a\u{200d}b<X>"]
+}
+
 test "a mistake is reported with its line" {
   expect parse("X: a\nY b") fails InputError { problem: :missing_colon, line: 2 }
   expect parse("  a") fails InputError { problem: :no_group_above, line: 1 }
