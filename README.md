@@ -44,18 +44,35 @@ but hard to read.
 
 ## What's proved, and what's tested
 
-Proved:
-- Every item is in a cluster that has exactly the item's groups.
+Proved, for runs that finish:
+- No two items that were read have the same name, and no two groups do. Each item is in exactly one
+  cluster, which has exactly the item's groups, and has one card in that cluster's block.
+- Every cluster is in exactly one cell of the grid, however the search moves them.
 - On the grid, a cluster's cell is in the regions of exactly its groups, a contained group has no cell
   that its container lacks, and two groups have a cell in common only if they have an item in common.
   This rests on a check, made each time that a region takes a cell, that the cell is open to it.
-- Where two lines meet along one side of a row or column, the later one gets a lane further in, with
-  a gap between them.
+- Where two outlines follow the same side of the same cells, they get different lanes, with a gap
+  between them. If one group contains the other, the container gets the outer lane.
 
-Only tested: reading the input, putting each cluster on the grid exactly once, that regions have no
-holes, that patches are joined where they can be, and all the way from cells to the SVG, including
-the order of the lanes and the names on patches. The tests read finished SVGs back, for generated
-groups in shuffled placements, and measure their shapes against every rule in NOTES.md.
+The proofs start from the items as they were read, and stop at cells and lanes. None is about
+positions in pixels, or about the SVG.
 
-Neither: that the arrangement is the best one, and that a name fits its card in every font. Widths are
-estimated for Arial or Helvetica.
+Checked on every run, where a failure would stop the program with exit code 101 and no picture:
+- No traced outline is the edge of a hole.
+- A corridor that was found can be added to its region.
+
+Only tested:
+- That those two checks never fail, and that a group is only split where there's no way through. The
+  regions are compared with a plain flood fill, for every placement of two groups on a few tiny grids,
+  and for tangles of up to 1,000 clusters.
+- Tracing, breaking names into lines, and all the way from cells and lanes to the SVG. The tests read
+  finished SVGs back, for generated groups of up to 36 items in shuffled placements, and measure them
+  against every rule in NOTES.md. That covers where each name's letters are, the title, the colors, and
+  what's painted over what. In pictures of 500 items, they only check that each is shown once, inside
+  exactly its own outlines.
+- Reading the input, refusing an `-o` that would overwrite it, and that a failed or killed run leaves
+  an existing picture as it was.
+
+Neither: that the arrangement is the best one, and that a name fits its card in every font and script.
+Widths are estimates, and are only tested for ASCII in Arial. If the shell sends the output to the
+input file, with `>` or `>>`, the program doesn't notice.
