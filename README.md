@@ -66,7 +66,7 @@ Only tested:
   regions are compared with a plain flood fill, for every placement of two groups on a few tiny grids,
   and for tangles of up to 1,000 clusters.
 - Tracing, breaking names into lines, and all the way from cells and lanes to the SVG. The tests read
-  finished SVGs back, for generated groups of up to 36 items in shuffled placements, and measure them
+  finished SVGs back, for generated groups of up to 30 items in shuffled placements, and measure them
   against every rule in NOTES.md. That covers where each name's letters are, the title, the colors, and
   what's painted over what. In pictures of 500 items, they only check that each is shown once, inside
   exactly its own outlines.
