@@ -28,4 +28,14 @@ test "$code" = 2
 grep -q 'would overwrite the input' err
 cmp before.txt plans.txt
 
+code=0
+{ read -r _first_line; "$PROGRAM" -o plans.txt; } < plans.txt 2> err || code=$?
+test "$code" = 2
+cmp before.txt plans.txt
+
+code=0
+"$PROGRAM" plans.txt >> plans.txt 2> err || code=$?
+test "$code" = 2
+cmp before.txt plans.txt
+
 "$PROGRAM" --help | grep -q usage
