@@ -28,5 +28,5 @@
   never shortened.
 - Groups take twelve colors in the order in which they're named. Later groups reuse them with dashed
   and then dotted lines, and after 36 the styles repeat.
-- The output may not be the input file, even if that's given as `< FILE`. A run that fails leaves an
-  existing picture as it was.
+- The output may not be the input file, even if the shell opened one or both, as with `<` or `>>`.
+  A run that fails leaves an existing `-o` picture as it was.

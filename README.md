@@ -15,7 +15,8 @@ can see which groups overlap and which contain others.
 | `--effort N` | Searches for longer or shorter, from 0 to 1000. The default is 10. |
 
 It exits with 1 for a mistake in the input, 2 for a wrong option or a file that can't be read, and 3
-if the picture can't be written.
+if the picture can't be written. It refuses, with 2, to write to its own input file. That can't save
+the input from `> FILE`, which the shell empties before the program starts.
 
 ## Input
 
@@ -70,9 +71,8 @@ Only tested:
   against every rule in NOTES.md. That covers where each name's letters are, the title, the colors, and
   what's painted over what. In pictures of 500 items, they only check that each is shown once, inside
   exactly its own outlines.
-- Reading the input, refusing an `-o` that would overwrite it, and that a failed or killed run leaves
-  an existing picture as it was.
+- Reading the input, refusing an output that would overwrite it, and that a failed or killed run
+  leaves an existing `-o` picture as it was.
 
 Neither: that the arrangement is the best one, and that a name fits its card in every font and script.
-Widths are estimates, and are only tested for ASCII in Arial. If the shell sends the output to the
-input file, with `>` or `>>`, the program doesn't notice.
+Widths are estimates, and are only tested for ASCII in Arial.

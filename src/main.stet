@@ -26,23 +26,19 @@ Options is cli.Cli {
 // Each case holds the message for the user.
 type Failure = bad_input(Text) | cannot_start(Text) | write_failed(Text)
 
-const would_overwrite = "the picture would overwrite the input"
+// The shell may have sent either standard stream to a file. A terminal can be both without harm.
+fn would_overwrite_input(options: Options) -> Bool {
+  input = io.stat(options.file?.path() else "/dev/stdin") else return false
+  output = io.stat(options.out?.path() else "/dev/stdout") else return false
+  input.kind == :file and input.is_same_file(output)
+}
 
 fn read_input(options: Options) -> List<u8> {
-  source = options.file?.path()
-  out = options.out?.path() else return io.reader_or_stdin(source).read_all()
-  if source is some(input) {
-    if io.is_same_file(input, out) { fail Failure.cannot_start(would_overwrite) }
-    return io.reader(input).read_all()
+  if would_overwrite_input(options) {
+    fail Failure.cannot_start("the picture would overwrite the input")
   }
 
-  // Standard input is a file too, after `< FILE`.
-  file = io.open_stdin() else return io.read_stdin()
-  if io.stat(out) is some(existing) and existing.is_same_file(file.stat()) {
-    fail Failure.cannot_start(would_overwrite)
-  }
-
-  file.read_all()
+  io.reader_or_stdin(options.file?.path()).read_all()
 }
 
 fn read_title(options: Options) -> Text? {
