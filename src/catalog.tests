@@ -23,6 +23,10 @@ test "comments, blank lines, CR LF and a byte-order mark are ignored" {
   expect summary("\u{feff}# plans\r\nX: C#\r\n\r\n  # more\r\n  b\r\n") == ["C#<X>", "b<X>"]
 }
 
+test "a file with CR alone between its lines has all of its groups" {
+  expect summary("Free: Boards\rPro: Boards, Timeline\r") == ["Boards<Free Pro>", "Timeline<Pro>"]
+}
+
 test "quotation marks protect commas, colons and each other" {
   expect summary(`"X: 1" : "a, b" , "say ""hi""", 5" disk`)
     == ["a, b<X: 1>", `say "hi"<X: 1>`, `5" disk<X: 1>`]
