@@ -27,6 +27,27 @@ test "a file with CR alone between its lines has all of its groups" {
   expect summary("Free: Boards\rPro: Boards, Timeline\r") == ["Boards<Free Pro>", "Timeline<Pro>"]
 }
 
+// These are all of the mandatory breaks in Unicode's line breaking rules (UAX 14).
+const mandatory_breaks: List<Text> = [
+  "\n",
+  "\u{b}",
+  "\u{c}",
+  "\r",
+  "\r\n",
+  "\u{85}",
+  "\u{2028}",
+  "\u{2029}",
+]
+
+test "any mix of line breaks gives the same items and line numbers" {
+  (one, other) = (each(mandatory_breaks), each(mandatory_breaks))
+  input = "# plans{one}X: a{other}  b,{one}{one}Y: \"b\"{other}: c{one}"
+  expect summary(input) == ["a<X>", "b<X Y>", "c<>"]
+  expect parse(input + "Z d") fails InputError { problem: :missing_colon, line: 7 }
+  expect parse(input + "Z: \"d{other}e\"") fails InputError { problem: :unclosed_quote, line: 7 }
+  expect parse(concat([input, [0xff]])) fails InputError { problem: :not_utf8, line: 7 }
+}
+
 test "quotation marks protect commas, colons and each other" {
   expect summary(`"X: 1" : "a, b" , "say ""hi""", 5" disk`)
     == ["a, b<X: 1>", `say "hi"<X: 1>`, `5" disk<X: 1>`]
