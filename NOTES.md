@@ -22,6 +22,7 @@
 - Names are case-sensitive. Runs of white space count as one space, and canonically equivalent Unicode
   spellings are one name. A name can't be blank or hold a control character. One that has only
   invisible characters, such as a zero-width space, is blank.
+- A line ends at LF, CR LF, CR or any other of Unicode's line breaks (VT, FF, NEL, LS and PS).
 - A group may be named on several lines, an item that's listed twice counts once, and a line may end
   with a comma. An input with no items is refused.
 - Items with the same memberships keep the order of the input. Long names wrap at spaces, and are

@@ -40,7 +40,7 @@ pub fn parse(input: [u8]) -> Catalog {
   }
 
   var reader = Reader {}, line_number = 0
-  for line in (input.strip_prefix("\u{feff}") else input).split('\n') {
+  for line in with_line_feeds(input.strip_prefix("\u{feff}") else input).split('\n') {
     line_number += 1
     reader.read_line(line, line_number) catch problem {
       fail InputError { problem, line: line_number }
@@ -48,6 +48,24 @@ pub fn parse(input: [u8]) -> Catalog {
   }
 
   reader.finish()
+}
+
+// CR LF comes before CR, so that it counts as one break.
+const other_line_breaks: List<Text> = [
+  "\r\n",
+  "\r",
+  "\u{b}",
+  "\u{c}",
+  "\u{85}",
+  "\u{2028}",
+  "\u{2029}",
+]
+
+// A break that didn't end its line would count as a space, and join two groups' lists into one.
+fn with_line_feeds(input: [u8]) -> List<u8> {
+  var text = copy input
+  for line_break in other_line_breaks { text = text.replace(line_break, "\n") }
+  text
 }
 
 // Returns a name as it's drawn and compared, so that two spellings that look alike are one name.
