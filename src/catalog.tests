@@ -64,6 +64,15 @@ test "a name that would show nothing is blank, but a joiner inside a name is kep
   expect summary("X: a\u{200d}b") == ["a\u{200d}b<X>"]
 }
 
+test "a name that was pasted with a zero-width space is still the same item" {
+  expect summary("Free: Boards\nPro: Boards\u{200b}") == ["Boards<Free Pro>"]
+}
+
+test "files that each start with a byte-order mark can be joined" {
+  files = ["X: a\n", "X: b\n", "# note: c\n", ": d\n"].map(file => "\u{feff}{file}")
+  expect summary(files.join("")) == ["a<X>", "b<X>", "d<>"]
+}
+
 test "a mistake is reported with its line" {
   expect parse("X: a\nY b") fails InputError { problem: :missing_colon, line: 2 }
   expect parse("  a") fails InputError { problem: :no_group_above, line: 1 }
