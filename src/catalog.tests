@@ -73,6 +73,34 @@ test "files that each start with a byte-order mark can be joined" {
   expect summary(files.join("")) == ["a<X>", "b<X>", "d<>"]
 }
 
+// Unicode lists these characters as ranges, and this takes both ends of each.
+test "no invisible character, anywhere in ASCII input, changes which items are in which groups" {
+  input = "# c: d\nX: a b, \"c, d\"\n\n  at 9:30, e\n\"Y: 1\": a b\nX: e, f\n: f, g"
+  for code in unicode.property_ranges("Default_Ignorable_Code_Point")
+      else panic("it's a property") {
+    mark = Char.of(u32(code)) else panic("it's a character")
+    for at in 0..=input.size {
+      Catalog { groups, items } = parse("{input[..at]}{mark}{input[at..]}")
+      expect items.map(item => item.groups) == [[0, 1], [0], [0], [0], [0], []]
+      expect groups.size == 2
+    }
+  }
+}
+
+test "beyond ASCII, only the invisible characters that change a name's shape make it another" {
+  expect summary("X: \u{e9}я\nY: e\u{200b}\u{301}\u{ad}я\u{200e}") == ["\u{e9}я<X Y>"]
+
+  england = "🏴\u{e0067}\u{e0062}\u{e0065}\u{e006e}\u{e0067}\u{e007f}"
+  wales = "🏴\u{e0067}\u{e0062}\u{e0077}\u{e006c}\u{e0073}\u{e007f}"
+  names: List<Text> = [england, wales, "👩\u{200d}💻", "👩💻", "❤\u{fe0f}", "❤", "ه\u{200c}ا", "ها"]
+  expect parse("X: " + names.join(", ")).items.map(item => item.name) == names
+}
+
+test "a name is drawn as it was first spelled, with any marks that set its direction" {
+  expect summary("\u{2067}X!\u{2069}: \u{2067}a!\u{2069}\nX!: a!")
+    == ["\u{2067}a!\u{2069}<\u{2067}X!\u{2069}>"]
+}
+
 test "a mistake is reported with its line" {
   expect parse("X: a\nY b") fails InputError { problem: :missing_colon, line: 2 }
   expect parse("  a") fails InputError { problem: :no_group_above, line: 1 }
