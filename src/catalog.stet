@@ -34,13 +34,15 @@ pub fn InputError.message(self) -> Text {
 }
 
 pub fn parse(input: [u8]) -> Catalog {
-  // However often a name is listed, it's one item or one group.
+  // However often a name is listed, and with whatever invisible characters, it's one item or one
+  // group.
   claim if succeeds {
-    result.items.all_distinct(item => item.name) and result.groups.all_distinct(name => name)
+    result.items.all_distinct(item => look_of(item.name))
+      and result.groups.all_distinct(name => look_of(name))
   }
 
   var reader = Reader {}, line_number = 0
-  for line in with_line_feeds(input.strip_prefix("\u{feff}") else input).split('\n') {
+  for line in with_line_feeds(input).split('\n') {
     line_number += 1
     reader.read_line(line, line_number) catch problem {
       fail InputError { problem, line: line_number }
@@ -68,12 +70,32 @@ fn with_line_feeds(input: [u8]) -> List<u8> {
   text
 }
 
-// Returns a name as it's drawn and compared, so that two spellings that look alike are one name.
+// Returns a name as it's drawn.
 pub fn tidy_name(text: Str) -> Text {
-  name = unicode.nfc(unicode.words(text).join(" "))
+  name = normalized(text)
   if name.chars.all(is_invisible) { fail Problem.blank_name }
   if name.chars.any(is_unprintable) { fail Problem.unprintable }
   name
+}
+
+fn normalized(text: Str) -> Text { unicode.nfc(unicode.words(text).join(" ")) }
+
+// Returns a name as it's compared, without the invisible characters that pasted text often has.
+fn look_of(name: Str) -> Text {
+  var look = "", follows_ascii = true
+  for c in name.chars {
+    if unicode.is_default_ignorable(c) and (follows_ascii or not changes_shape(c)) { continue }
+    look.push_char(c)
+    follows_ascii = c <= '~'
+  }
+
+  normalized(look)
+}
+
+// Joiners, variation selectors and tags are invisible, but change the letter or emoji before them.
+fn changes_shape(c: Char) -> Bool {
+  c is '\u{180b}'..='\u{180f}' | '\u{200c}' | '\u{200d}' | '\u{fe00}'..='\u{fe0f}'
+    | '\u{e0020}'..='\u{e007f}' | '\u{e0100}'..='\u{e01ef}'
 }
 
 fn is_invisible(c: Char) -> Bool { c.is_space() or unicode.is_default_ignorable(c) }
@@ -83,47 +105,51 @@ fn is_unprintable(c: Char) -> Bool {
   c is '\u{0}'..='\u{1f}' | '\u{7f}'..='\u{9f}' | '\u{fffe}' | '\u{ffff}'
 }
 
-data Group { id: Size, first_line: Int }
+data Group { name: Text, id: Size, first_line: Int }
+data Member { name: Text, groups: BitSet = BitSet.new() }
 
 // Where the items that are being listed belong.
 type Heading = in_group(Size) | ungrouped
 
 type Reader {
   groups: Map<Text, Group> = Map(),
-  items: Map<Text, BitSet> = Map(),
+  items: Map<Text, Member> = Map(),
   heading: Heading? = none,
 }
+  // Each is found by its look, and keeps the spelling that came first.
+  claim every look, group in @groups { look == look_of(group.name) }
+  claim every look, item in @items { look == look_of(item.name) }
 
 fn Reader.read_line(edit self, bytes: [u8], line_number: Int) {
   line = bytes.utf8() else fail Problem.not_utf8
-  content = unicode.trim(line)
+  (margin, content) = unicode.split_prefix_where(line, is_invisible)
   if content.is_empty() or content.starts_with("#") { return }
 
-  var scanner = scan.new(content)
-  is_indented = not line.starts_with(content)
+  // Any line may have a byte-order mark, if several files were joined.
+  var scanner = scan.new(unicode.trim(line.trim_prefix("\u{feff}")))
+  is_indented = margin.chars.any(c => c.is_space())
   if not is_indented { @heading = @read_heading(edit scanner, line_number) }
   heading = @heading else fail Problem.no_group_above
 
   while not scanner.is_at_end() {
     name = read_name(edit scanner, ',')
-    edit groups = @items.get_or_insert(name, BitSet.new())
-    if heading is :in_group(id) { groups.add(id) }
+    edit item = @items.get_or_insert(look_of(name), Member { name })
+    if heading is :in_group(id) { item.groups.add(id) }
     _ = scanner.eat(",")
   }
 }
 
 fn Reader.read_heading(edit self, edit scanner: scan.Scanner, line_number: Int) -> Heading {
-  if scanner.eat(":") { return :ungrouped }
+  if eat_first_visible(edit scanner, ":") { return :ungrouped }
   name = read_name(edit scanner, ':')
   if not scanner.eat(":") { fail Problem.missing_colon }
-  new_group = Group { id: @groups.size, first_line: line_number }
-  :in_group(@groups.get_or_insert(name, new_group).id)
+  new_group = Group { name, id: @groups.size, first_line: line_number }
+  :in_group(@groups.get_or_insert(look_of(name), new_group).id)
 }
 
 // Reads as far as `separator` or the end. Inside quotation marks, two of them stand for one.
 fn read_name(edit scanner: scan.Scanner, separator: Ascii) -> Text {
-  _ = scanner.eat_chars_while(c => c.is_space())
-  if not scanner.eat("\"") { return tidy_name(scanner.eat_until(separator)) }
+  if not eat_first_visible(edit scanner, "\"") { return tidy_name(scanner.eat_until(separator)) }
 
   var name = ""
   loop {
@@ -133,13 +159,19 @@ fn read_name(edit scanner: scan.Scanner, separator: Ascii) -> Text {
     name.push('"')
   }
 
-  if not unicode.trim(scanner.eat_until(separator)).is_empty() { fail Problem.after_quote }
+  if not scanner.eat_until(separator).chars.all(is_invisible) { fail Problem.after_quote }
   tidy_name(name)
+}
+
+// Reads past `mark` if it's the next thing that can be seen, and otherwise reads nothing.
+fn eat_first_visible(edit scanner: scan.Scanner, mark: Str) -> Bool {
+  (unseen, rest) = unicode.split_prefix_where(scanner.rest, is_invisible)
+  rest.starts_with(mark) and scanner.eat(unseen + mark)
 }
 
 fn Reader.finish(self) -> Catalog {
   var used = BitSet.new()
-  for _, groups in @items { used.add_all(groups) }
+  for _, item in @items { used.add_all(item.groups) }
   for _, group in @groups {
     if not used.has(group.id) {
       fail InputError { problem: :empty_group, line: group.first_line }
@@ -148,7 +180,7 @@ fn Reader.finish(self) -> Catalog {
 
   if @items.is_empty() { fail InputError { problem: :no_items } }
   Catalog {
-    groups: @groups.keys(),
-    items: @items.map((name, groups) => Item { name, groups: groups.list() }),
+    groups: @groups.map((_, group) => group.name),
+    items: @items.map((_, item) => Item { name: item.name, groups: item.groups.list() }),
   }
 }

@@ -60,7 +60,8 @@ test "names that look alike are the same name, but case matters" {
 
 test "a name that would show nothing is blank, but a joiner inside a name is kept" {
   expect parse("X: \u{200b}") fails InputError { problem: :blank_name, line: 1 }
-  expect parse("\u{ad} \u{2060}: a") fails InputError { problem: :blank_name, line: 1 }
+  expect parse("\"\u{ad} \u{2060}\": a") fails InputError { problem: :blank_name, line: 1 }
+  expect parse("\u{ad} \u{2060}: a") fails InputError { problem: :no_group_above, line: 1 }
   expect summary("X: a\u{200d}b") == ["a\u{200d}b<X>"]
 }
 
