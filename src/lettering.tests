@@ -22,6 +22,12 @@ test "wide characters get more room, and accents none" {
   expect text_width("q\u{301}", :item) == text_width("q", :item)
 }
 
+// These widths were measured in a browser.
+test "keycap emoji and a run of wide letters fit their cards" {
+  expect caption("1\u{fe0f}\u{20e3}".repeat(3), :item).extent.width >= 49
+  expect caption("æ".repeat(11), :item).extent.width >= 127
+}
+
 test "a few items make one column, and many make a squarish block" {
   expect block(["a", "b", "c"]).cards.all(card => card.rect.left == 0)
 
