@@ -17,6 +17,27 @@ test "no ASCII character is wider in Arial than its estimate" {
   }
 }
 
+test "no Latin, Greek or Cyrillic letter or symbol is wider in Arial than its estimate" {
+  style = each(Style.all)
+  too_wide = arial.beyond_ascii.filter(letter => {
+    run = "{letter}".repeat(1000)
+    F64(text_width(run, style)) < arial.width(run, F64(style.font_size), style != :item)
+  })
+
+  expect too_wide == []
+}
+
+// Noto Color Emoji's pictures are just under 1.25 times as wide as the font's size.
+test "every emoji gets a picture's width, even if it's plain text without its selector" {
+  for range in (unicode.property_ranges("Emoji") else panic("it's a property")).chunks(2) {
+    for code in range[0]..=range[1] {
+      base = Char.of(u32(code)) else panic("it's a character")
+      emoji = if base <= '~' { "{base}\u{fe0f}\u{20e3}" } else { "{base}\u{fe0f}" }
+      expect text_width(emoji.repeat(100), :item) >= 125 * Style.item.font_size
+    }
+  }
+}
+
 test "wide characters get more room, and accents none" {
   expect text_width("日本語", :item) >= 3 * 13
   expect text_width("q\u{301}", :item) == text_width("q", :item)
