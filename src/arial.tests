@@ -130,7 +130,10 @@ pub fn width(text: Str, font_size: F64, is_bold: Bool) -> F64 {
 }
 
 fn thousandths(letter: Char, is_bold: Bool) -> Int {
-  if letter <= '~' { return (if is_bold { bold } else { regular })[Int(letter) - 0x20] }
+  if letter <= '~' {
+    return (if is_bold { bold } else { regular })[Int(letter) - 0x20]
+  }
+
   index = beyond_ascii.find(letter) else panic("{letter} wasn't measured")
   if is_bold { bold_beyond_ascii[index] } else { regular_beyond_ascii[index] }
 }

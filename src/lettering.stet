@@ -86,9 +86,23 @@ fn in_columns(captions: [Caption], columns: Int) -> Block {
 // The viewer chooses the font, so this is an estimate: Arial's widths, rounded up.
 fn text_width(text: Str, style: Style) -> Int {
   var percent = 0
-  for c in text.chars { percent += percent_of_em(c) }
+  for grapheme in unicode.graphemes(text) { percent += grapheme_percent_of_em(grapheme) }
   is_bold = style != :item
   (percent * style.font_size * (if is_bold { 112 } else { 100 })).ceil_div(100 * 100)
+}
+
+// An emoji, or an East Asian character.
+const wide_percent_of_em = 125
+
+// A selector or a keycap turns a narrow character into an emoji.
+fn grapheme_percent_of_em(grapheme: Str) -> Int {
+  var percent = 0
+  for c in grapheme.chars {
+    percent += percent_of_em(c)
+    if c is '\u{fe0f}' | '\u{20e3}' { percent = max(percent, wide_percent_of_em) }
+  }
+
+  percent
 }
 
 fn percent_of_em(c: Char) -> Int {
@@ -105,6 +119,9 @@ fn percent_of_em(c: Char) -> Int {
     'A'..='Z' => 76
     '+' | '<' | '=' | '>' | '~' => 59
     ' '..='~' => 56
+    'ŵ' | 'ẁ' | 'ẃ' | 'ẅ' | 'ψ' | 'ω' | 'ώ' | 'ф' | 'ш' | 'щ' | 'ы' | 'ю' | 'њ' => 84
+    'æ' | 'ǽ' | 'œ' | 'љ' => 95
+    'Љ' | '₧' | '№' | '☺' | '☻' => 110
     else => percent_of_em_beyond_ascii(c)
   }
 }
@@ -112,7 +129,7 @@ fn percent_of_em(c: Char) -> Int {
 fn percent_of_em_beyond_ascii(c: Char) -> Int {
   match unicode.char_width(c) {
     0 => 0
-    2 => 125
+    2 => wide_percent_of_em
     else => if unicode.is_lower(c) { 70 } else { 102 }
   }
 }
