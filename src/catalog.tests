@@ -11,6 +11,15 @@ test "an item that several groups list is one item" {
   expect summary("X: a, b\nY: b, c, b\n") == ["a<X>", "b<X Y>", "c<Y>"]
 }
 
+test "each item is in exactly the groups that list it, among 256 groups" (pairs: List<(u8, u8)>) {
+  listed = List.filled_by(256, n => (u8(n), u8(n))) + pairs
+  catalog = parse(listed.map(((group, item)) => "G{group}: {item}").join("\n"))
+  found =
+    catalog.items.flat_map(item => item.groups.map(id => "{item.name} in {catalog.groups[id]}"))
+  expect catalog.items.size == 256 and catalog.groups.size == 256
+  expect Set.of(found) == Set.of(listed.map(((group, item)) => "{item} in G{group}"))
+}
+
 test "a group can go on over indented lines, and can be named again" {
   expect summary("X:\n  a, b,\n\tAt 9:30\nY: a\nX: d") == ["a<X Y>", "b<X>", "At 9:30<X>", "d<X>"]
 }
