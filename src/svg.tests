@@ -134,6 +134,13 @@ test "a long run of any letter or mark fits its card, its tag and the page" {
   }
 }
 
+test "a name of many lines is shown whole and fits, whichever line is the widest" {
+  words_before = each(0, 25, 50)
+  name = "word ".repeat(words_before) + "W".repeat(30) + " word".repeat(50 - words_before)
+  members = [Member { name, groups: [name] }]
+  expect faults(draw_shuffled(members, 0), members) == []
+}
+
 test "a title is shown whole, above the picture, however wide or tall it is" {
   title = each("Plans", "<R&D>", "W".repeat(80), "A title that goes on ".repeat(12) + "and on")
   members = members_of(if each(false, true) { [0] } else { [0b10011, 0b00110, 0b01100] })
