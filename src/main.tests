@@ -30,6 +30,7 @@ test "the seed and the effort are read, and the effort's range is checked" with 
     input = "X: a, b, c, d\nY: b, d, e, f\nZ: c, d, f, g"
     expect run_command("--effort 1 --seed 2", input: input)
       != run_command("--effort 1", input: input)
+    expect run_command("--effort 2", input: input) != run_command("--effort 1", input: input)
     expect run_command("in --effort 0").stdout.contains(">Boards<")
     expect run_command("in --effort 1001").exit_code == 2
   })

@@ -17,6 +17,17 @@ test "a seed always gives the same picture" {
   expect arranged(input, 7) == arranged(input, 7)
 }
 
+test "no attempt is clearer than the picture that's chosen" {
+  content = Content.of(catalog.parse("W: a, c, e, h\nX: a, b, c, d\nY: b, d, e, f\nZ: c, d, f, g"))
+  costs = List.filled_by(attempts, index => {
+    var rng = random.stream(1, index)
+    cost(attempt(content, 1, edit rng))
+  })
+
+  expect costs.min() != costs.max()
+  expect costs.min() == cost(arrange(content, Search { seed: 1, effort: 1 }))
+}
+
 test "three groups with every overlap are each in one patch, with few corners" {
   counts = corner_counts(arranged("X: a, b, c, d\nY: b, d, e, f\nZ: c, d, f, g"))
   expect counts.size == 3 and counts.sum() <= 14
