@@ -4,8 +4,15 @@
 - SPEC.md doesn't say when a group "can't be joined up". Here a region may pass through any free
   space, except that of a group with which it shares no item, since the crossing would look like an
   overlap. It also stays inside the groups that contain it. Where that leaves no route, it's split.
+  A container is never widened to make a route, and the search has a fixed length, so another
+  arrangement might join it: a chain of 50 groups has one split, and none with `--effort 100`. Should
+  the search go on by itself while a group is split, at the cost of time?
 - A group with no items has nothing to be drawn around, and would count as contained in every other
   group. It's refused, as a likely slip. Should it be an empty outline instead?
+- An indented `Pro: Boards` is an item of the group above, since an item may have a colon. So a stray
+  space loses a group without a warning. Should such an item need quotation marks?
+- Names are set as left-to-right text. Hebrew and Arabic words read correctly, but Latin words and
+  final punctuation in such a name are on the wrong side. Should its first letter set the direction?
 
 ## Rules that must always hold
 1. Every item appears exactly once, by name.

@@ -40,14 +40,17 @@ side where they coincide (`lanes`), and rounded (`rounding`). A search (`placeme
 about to get few patches, few corners and short lines.
 
 A few dozen different memberships take about a second, 3,000 about 25 seconds and 9,000 about 100, on
-four cores. The number of items hardly matters. Past about fifty memberships, the picture is right
-but hard to read.
+four cores. The number of items matters less: 80,000 with one membership take a second, and 320,000
+about 12. Past about fifty memberships, the picture is right but hard to read, and a group may be
+split that a higher `--effort` would join.
 
 ## What's proved, and what's tested
 
 Proved, for runs that finish:
-- No two items that were read have the same name, and no two groups do. Each item is in exactly one
-  cluster, which has exactly the item's groups, and has one card in that cluster's block.
+- No two items that were read have the same name, and no two groups do. Which spellings count as the
+  same name is only tested.
+- Each item is in exactly one cluster, which has exactly the item's groups, and has one card in that
+  cluster's block.
 - Every cluster is in exactly one cell of the grid, however the search moves them.
 - On the grid, a cluster's cell is in the regions of exactly its groups, a contained group has no cell
   that its container lacks, and two groups have a cell in common only if they have an item in common.
@@ -56,16 +59,17 @@ Proved, for runs that finish:
   between them. If one group contains the other, the container gets the outer lane.
 
 The proofs start from the items as they were read, and stop at cells and lanes. None is about
-positions in pixels, or about the SVG.
+positions in pixels, or about the SVG. Nor do they say that every patch gets an outline, or that an
+outline follows its region.
 
 Checked on every run, where a failure would stop the program with exit code 101 and no picture:
 - No traced outline is the edge of a hole.
 - A corridor that was found can be added to its region.
 
 Only tested:
-- That those two checks never fail, and that a group is only split where there's no way through. The
-  regions are compared with a plain flood fill, for every placement of two groups on a few tiny grids,
-  and for tangles of up to 1,000 clusters.
+- That those two checks never fail, and that a group is only split where the placement and the other
+  regions leave it no way through. The regions are compared with a plain flood fill, for every
+  placement of two groups on a few tiny grids, and for tangles of up to 1,000 clusters.
 - Tracing, breaking names into lines, and all the way from cells and lanes to the SVG. The tests read
   finished SVGs back, for generated groups of up to 30 items in shuffled placements, and measure them
   against every rule in NOTES.md. That covers where each name's letters are, the title, the colors, and
@@ -75,4 +79,5 @@ Only tested:
   leaves an existing `-o` picture as it was.
 
 Neither: that the arrangement is the best one, and that a name fits its card in every font and script.
-Widths are estimates, and are only tested for ASCII in Arial.
+Widths are estimates, and are only tested for emoji, and for Arial's symbols and its Latin, Greek and
+Cyrillic letters. A run of very wide characters from another font, such as ⟹, can leave its card.
