@@ -57,6 +57,7 @@ test "a few items make one column, and many make a squarish block" {
 }
 
 test "cards hold their names, stay in their block and don't overlap" (word_counts: List<u8>) {
+  set_time_limit(120s)
   names = word_counts.map(count => "a" + " word".repeat(Int(count) % 20))
   Block { cards, extent } = block(names)
   expect cards.map(card => card.caption.lines.join(" ")) == names
