@@ -1,14 +1,6 @@
 # Notes
 
 ## Open questions
-- SPEC.md doesn't say when a group "can't be joined up". Here a region may pass through any free
-  space, except that of a group with which it shares no item, since the crossing would look like an
-  overlap. It also stays inside the groups that contain it. Where that leaves no route, it's split.
-  A container is never widened to make a route, and the search has a fixed length, so another
-  arrangement might join it: a chain of 50 groups has one split, and none with `--effort 100`. Should
-  the search go on by itself while a group is split, at the cost of time?
-- A group with no items has nothing to be drawn around, and would count as contained in every other
-  group. It's refused, as a likely slip. Should it be an empty outline instead?
 - An indented `Pro: Boards` is an item of the group above, since an item may have a colon. So a stray
   space loses a group without a warning. Should such an item need quotation marks?
 - Names are set as left-to-right text. Hebrew and Arabic words read correctly, but Latin words and
@@ -40,3 +32,12 @@
   and then dotted lines, and after 36 the styles repeat.
 - The output may not be the input file, even if the shell opened one or both, as with `<` or `>>`.
   A run that fails leaves an existing `-o` picture as it was.
+
+The owner has settled these:
+- A group is split rather than cross a group with which it shares no item, or leave its container. A
+  container is never widened to make a route.
+- The search has a fixed length, even if a group is still split. A user who sees a split can raise
+  `--effort`.
+- A group with no items is refused.
+- Widths are estimates, with the limit that README.md gives. No font is embedded, and no text is
+  squeezed.
