@@ -53,6 +53,18 @@ test "each failure has its message and exit code, and saves nothing" with scenar
   })
 }
 
+test "a stray indent before a group is refused, with its line and both ways out" with scenarios {
+  (input, line) = each(
+    ("Free: Boards\n Pro: Boards, Timeline\n", 2),
+    ("Free: Boards\n\tSales, marketing: Leads\n", 2),
+    ("Free: Boards\n  Comments\n\n  : Roadmap\n", 4),
+  )
+  message = "an indented item has a colon: remove the indent, or put the item in quotation marks"
+  with_tool(() => {
+    expect run_command("", input: input) == failure(1, "line {line}: {message}")
+  })
+}
+
 test "bad input leaves an existing picture as it was" with scenarios {
   with_tool(() => {
     write_file("out.svg", "old")
