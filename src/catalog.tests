@@ -24,6 +24,47 @@ test "a group can go on over indented lines, and can be named again" {
   expect summary("X:\n  a, b,\n\tAt 9:30\nY: a\nX: d") == ["a<X Y>", "b<X>", "At 9:30<X>", "d<X>"]
 }
 
+test "no white space before a group's line gives its items to the group above" {
+  line = each("Y: b", "Y:", ": b", "Y, Z: b", `5" Y: b`, `Y: "b"`, `"Y": b`, `"Y: 1", Z: b`)
+  for space in " \t\u{a0}\u{1680}\u{2000}\u{200a}\u{202f}\u{205f}\u{3000}".chars {
+    for indent in ["{space}", "{space}{space}", "\u{feff}{space}", "{space}\u{200b}"] {
+      expect parse("X: a\n{indent}{line}\n  c") fails InputError { line: 2, .. }
+    }
+  }
+}
+
+table Sample   | text: Str {
+  no_colon     | "a"
+  lone_colon   | ":"
+  first_colon  | ": b"
+  inner_colon  | "9:30"
+  last_colon   | "c:"
+  inner_quotes | `say "d: e"`
+}
+
+data Listed { sample: Sample, is_quoted: Bool }
+data Line { is_indented: Bool, items: List<Listed> }
+
+fn Listed.written(self) -> Text {
+  if @is_quoted { `"` + @sample.text.replace(`"`, `""`) + `"` } else { @sample.text }
+}
+
+test "an item with a colon needs quotation marks only if its line is indented" (lines: List<Line>) {
+  var input = "X: a\n  # Y: later\n", names: List<Text> = ["a"]
+  for index, line in lines {
+    input.add(if line.is_indented { "  " } else { "X: " })
+    input.add(line.items.map(item => item.written()).join(", ") + "\n")
+    if line.is_indented
+        and line.items.any(item => item.sample != :no_colon and not item.is_quoted) {
+      expect parse(input) fails InputError { line: some(number), .. } and number == index + 3
+      return
+    }
+
+    for item in line.items { names.push_unique(item.sample.text) }
+    expect summary(input) == names.map(name => "{name}<X>")
+  }
+}
+
 test "a bare colon lists items without putting them in a group" {
   expect summary("X: a\n: b, a\n  c") == ["a<X>", "b<>", "c<>"]
 }
