@@ -1,8 +1,6 @@
 # Notes
 
 ## Open questions
-- An indented `Pro: Boards` is an item of the group above, since an item may have a colon. So a stray
-  space loses a group without a warning. Should such an item need quotation marks?
 - Names are set as left-to-right text. Hebrew and Arabic words read correctly, but Latin words and
   final punctuation in such a name are on the wrong side. Should its first letter set the direction?
 
@@ -13,6 +11,7 @@
 4. Groups that share no item never overlap.
 5. Every patch of a group carries the group's name.
 6. Nothing is hidden: no outline runs along another or through a name, and no name covers another.
+7. An item with a colon is never drawn from an indented line unless it was in quotation marks.
 
 ## Other rules
 - An outline has no holes. A group that surrounds an outsider leaves an opening.

@@ -31,6 +31,9 @@ Each line names a group and lists its items. An item is in every group that list
 An indented line goes on with the group above. Put quotation marks around an item that has a comma,
 a group that has a colon, or a name that would start a line with `#`. Inside them, `""` is one mark.
 
+On an indented line, an item that has a colon needs them too, so that a stray space before
+`Pro: Boards` is reported as a mistake. Elsewhere it doesn't, as in `Free: Support: email`.
+
 ## How it works
 
 Items with identical memberships form a cluster (`clusters`), which takes one cell of a grid. Each

@@ -19,6 +19,7 @@ pub table Problem | message: Str {
   not_utf8        | "this isn't UTF-8 text"
   missing_colon   | "expected a group's name and a colon, as in Free: Boards, Comments"
   no_group_above  | "an indented line lists more items for the group above, but there's none"
+  indented_colon  | "an indented item has a colon: remove the indent, or put the item in quotation marks"
   unclosed_quote  | "a quotation mark is never closed"
   after_quote     | "there's more text after a closing quotation mark"
   blank_name      | "a name is blank"
@@ -132,7 +133,7 @@ fn Reader.read_line(edit self, bytes: [u8], line_number: Int) {
   heading = @heading else fail Problem.no_group_above
 
   while not scanner.is_at_end() {
-    name = read_name(edit scanner, ',')
+    name = read_item(edit scanner, is_indented)
     edit item = @items.get_or_insert(look_of(name), Member { name })
     if heading is :in_group(id) { item.groups.add(id) }
     _ = scanner.eat(",")
@@ -145,6 +146,14 @@ fn Reader.read_heading(edit self, edit scanner: scan.Scanner, line_number: Int) 
   if not scanner.eat(":") { fail Problem.missing_colon }
   new_group = Group { name, id: @groups.size, first_line: line_number }
   :in_group(@groups.get_or_insert(look_of(name), new_group).id)
+}
+
+// On an indented line, a bare colon may be that of a group with a stray space before it.
+fn read_item(edit scanner: scan.Scanner, is_indented: Bool) -> Text {
+  is_quoted = unicode.split_prefix_where(scanner.rest, is_invisible).1.starts_with("\"")
+  name = read_name(edit scanner, ',')
+  if is_indented and not is_quoted and name.has(':') { fail Problem.indented_colon }
+  name
 }
 
 // Reads as far as `separator` or the end. Inside quotation marks, two of them stand for one.

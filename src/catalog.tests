@@ -21,7 +21,13 @@ test "each item is in exactly the groups that list it, among 256 groups" (pairs:
 }
 
 test "a group can go on over indented lines, and can be named again" {
-  expect summary("X:\n  a, b,\n\tAt 9:30\nY: a\nX: d") == ["a<X Y>", "b<X>", "At 9:30<X>", "d<X>"]
+  expect summary("X:\n  a, b,\n\t\"At 9:30\"\nY: a\nX: d")
+    == ["a<X Y>", "b<X>", "At 9:30<X>", "d<X>"]
+}
+
+test "a colon may be bare on a group's own line, or in an indented comment" {
+  expect summary("Free: Support: email\n  \"Export: PDF\", Boards\n  # Pro: later\n")
+    == ["Support: email<Free>", "Export: PDF<Free>", "Boards<Free>"]
 }
 
 test "no white space before a group's line gives its items to the group above" {
@@ -126,7 +132,7 @@ test "files that each start with a byte-order mark can be joined" {
 
 // Unicode lists these characters as ranges, and this takes both ends of each.
 test "no invisible character, anywhere in ASCII input, changes which items are in which groups" {
-  input = "# c: d\nX: a b, \"c, d\"\n\n  at 9:30, e\n\"Y: 1\": a b\nX: e, f\n: f, g"
+  input = "# c: d\nX: a b, \"c, d\"\n\n  \"at 9:30\", e\n\"Y: 1\": a b\nX: e, f\n: f, g"
   for code in unicode.property_ranges("Default_Ignorable_Code_Point")
       else panic("it's a property") {
     mark = Char.of(u32(code)) else panic("it's a character")
