@@ -1,5 +1,6 @@
 // These tests run the real main on a simulated machine.
 import server/scenarios { CommandResult, check_all_or_nothing, read_file, run_command, write_file }
+import ./picture { writings }
 
 const plans = "Free: Boards\nPro: Boards, R&D <beta>\n"
 
@@ -22,6 +23,25 @@ test "a file and standard input give the same picture, printed or saved" with sc
 test "a title is drawn" with scenarios {
   with_tool(() => {
     expect run_command("in --title Plans").stdout.count(">Plans<") == 1
+  })
+}
+
+test "a name or title that starts in Hebrew or Arabic is set right to left" with scenarios {
+  title = "תכונות של Pro"
+  group = "תוכנית Pro"
+  items: List<Text> = [
+    "تصدير إلى Excel",
+    "תמיכה 24/7!",
+    "5 משתמשי API",
+    "API פתוח",
+    "24/7",
+  ]
+  with_tool(() => {
+    write_file("in", "{group}: {items.join(", ")}\n")
+    expect run_command("in -o out.svg --title '{title}'") == CommandResult {}
+    drawn = writings(read_file("out.svg") else panic("it was just saved"))
+    expect drawn.map(name => name.text()) == [title, group] + items
+    expect drawn.map(name => name.is_right_to_left) == [true, true, true, true, true, false, false]
   })
 }
 

@@ -9,6 +9,11 @@ pub type Spot = vectors.Vec2<F64>
 
 pub data Area { low: Spot, high: Spot }
 
+// A text element. Each of its lines is centered on its anchor's x, and stands on its y.
+pub data Writing { is_right_to_left: Bool, font_size: F64, lines: List<Line> }
+
+pub data Line { text: Text, anchor: Spot }
+
 // `lines` has the area that each line's letters cover.
 pub data Words { text: Text, color: Text, font_size: F64, lines: List<Area> }
 
@@ -70,6 +75,13 @@ pub fn Picture.of(svg: Str) -> Picture {
 
   picture
 }
+
+// Reads the title and every name without measuring them, so they may be in any script.
+pub fn writings(svg: Str) -> List<Writing> {
+  svg.lines().filter_map(line => read_writing(try line.cut_text("<text ").1))
+}
+
+pub fn Writing.text(self) -> Text { @lines.map(line => line.text).join(" ") }
 
 pub fn Area.center(self) -> Spot { (@low + @high).scale(0.5) }
 
@@ -140,24 +152,29 @@ fn read_label(found: [Text], color: Str, is_bold: Bool) -> Label {
   Label { name: written.text, words: written, box: area(found), fill: found[4] }
 }
 
-// Each line is centered on its x, and stands on its y.
 fn read_words(source: Str, color: Str, is_bold: Bool) -> Words {
-  element = values(source.trim_suffix("</text></g>"), words)
-  font_size = number(element[0])
-  var texts = List<Text>(), lines = List<Area>()
-  for span in element[1].split_text("<tspan font-size='0'> </tspan>") {
+  writing = read_writing(source)
+  font_size = writing.font_size
+  lines = writing.lines.map(line => {
+    half_width = arial.width(line.text, font_size, is_bold) / 2.0
+    Area {
+      low: line.anchor - vec2(half_width, arial.ascent * font_size),
+      high: line.anchor + vec2(half_width, arial.descent * font_size),
+    }
+  })
+
+  Words { text: writing.text(), color, font_size, lines }
+}
+
+fn read_writing(source: Str) -> Writing {
+  after_direction = source.strip_prefix("direction='rtl' ")
+  element = values((after_direction else source).trim_suffix("</text></g>"), words)
+  lines = element[1].split_text("<tspan font-size='0'> </tspan>").map(span => {
     found = values(span, line_of_words)
-    (anchor, text) = (vec2(number(found[0]), number(found[1])), unescaped(found[2]))
-    half_width = arial.width(text, font_size, is_bold) / 2.0
-    lines.push(Area {
-      low: anchor - vec2(half_width, arial.ascent * font_size),
-      high: anchor + vec2(half_width, arial.descent * font_size),
-    })
+    Line { text: unescaped(found[2]), anchor: vec2(number(found[0]), number(found[1])) }
+  })
 
-    texts.push(text)
-  }
-
-  Words { text: texts.join(" "), color, font_size, lines }
+  Writing { is_right_to_left: after_direction is not none, font_size: number(element[0]), lines }
 }
 
 const entities = [("&lt;", "<"), ("&gt;", ">"), ("&quot;", "\""), ("&#39;", "'"), ("&amp;", "&")]
