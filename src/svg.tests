@@ -1,7 +1,8 @@
 import random
+import unicode
 import ./catalog
 import ./inspection { Member, faults, membership_faults, patch_names }
-import ./picture { Picture }
+import ./picture { Picture, writings }
 import ./placement { Search }
 import ./samples { shuffled_grid }
 
@@ -146,6 +147,76 @@ test "a title is shown whole, above the picture, however wide or tall it is" {
   members = members_of(if each(false, true) { [0] } else { [0b10011, 0b00110, 0b01100] })
   picture = draw_shuffled(members, 0, title)
   expect faults(picture, members) == [] and Picture.of(picture).title?.text == title
+}
+
+// `is_right_to_left` is none for a word that has no letter.
+table Word       | text: Str          | is_right_to_left: Bool? {
+  hebrew         | "תמיכה"            | true
+  arabic         | "تصدير"            | true
+  bracketed      | "(2א)"             | true
+  tatweel        | "\u{640}"          | true
+  latin          | "Spreadsheets"     | false
+  chinese        | "导出"             | false
+  micro          | "5\u{b5}"          | false
+  digits         | "24/7!"            | none
+  arabic_digits  | "\u{665}\u{61f}"   | none
+  emoji          | "🚀"               | none
+  letter_emoji   | "\u{2139}\u{fe0f}" | none
+  unseen_letter  | "\u{3164}-"        | none
+  direction_mark | "\u{200f}-"        | none
+}
+
+test "a name's first letter sets one direction for all of its lines" (
+  first: Word,
+  rest: List<Word>,
+) {
+  words = [first] + rest
+  name = words.map(word => word.text).join(" ")
+  expected = words.filter_map(word => word.is_right_to_left).first() == true
+
+  // The title, the group and the item all have this name.
+  drawn = writings(draw_shuffled([Member { name, groups: [name] }], 0, name))
+  expect drawn.map(each => (each.text(), each.is_right_to_left)) == List.filled(3, (name, expected))
+}
+
+fn characters_with(property: Str) -> List<Char> {
+  var found = List<Char>()
+  for range in (unicode.property_ranges(property) else panic("it's a property")).chunks(2) {
+    for code in range[0]..=range[1] {
+      found.push(Char.of(u32(code)) else panic("it's a character"))
+    }
+  }
+
+  found
+}
+
+fn drawn_left_to_right(names: [Text]) -> List<Text> {
+  drawn = writings(draw_shuffled(names.map(name => Member { name, groups: [] }), 0))
+  expect drawn.size == names.size
+  drawn.filter(name => not name.is_right_to_left).map(name => name.text())
+}
+
+test "every Hebrew and Arabic letter sets a name right to left" {
+  letters = characters_with(each("Hebrew", "Arabic")).filter(unicode.is_letter)
+  expect drawn_left_to_right(letters.map(c => "{c} Excel {Int(c)}")) == []
+}
+
+test "no digit, punctuation mark or emoji sets a name's direction" {
+  signs = characters_with(each("Number", "Punctuation", "Emoji"))
+  expect drawn_left_to_right(signs.map(c => "{c} {Int(c)} \u{5d0}")) == []
+  expect drawn_left_to_right(signs.map(c => "{c} {Int(c)}")).size == signs.size
+}
+
+test "a right-to-left name is centered where a left-to-right one of its width would be" {
+  (hebrew, cyrillic) = ("\u{5e9}", "Ж")
+  name = "{cyrillic.repeat(10)} Spreadsheets {cyrillic}!"
+  members = [Member { name, groups: [name] }]
+  picture = draw_shuffled(members, 0, name)
+  expect faults(picture, members) == []
+
+  turned = name.replace(cyrillic, hebrew)
+  expect draw_shuffled([Member { name: turned, groups: [turned] }], 0, turned)
+    == picture.replace(cyrillic, hebrew).replace("<text ", "<text direction='rtl' ")
 }
 
 test "groups take twelve colors in the order of their names, then dashes, dots, and start again" {
