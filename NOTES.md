@@ -1,9 +1,5 @@
 # Notes
 
-## Open questions
-- Names are set as left-to-right text. Hebrew and Arabic words read correctly, but Latin words and
-  final punctuation in such a name are on the wrong side. Should its first letter set the direction?
-
 ## Rules that must always hold
 1. Every item appears exactly once, by name.
 2. An item is inside the outlines of all the groups that it belongs to, and of no others.
@@ -27,6 +23,9 @@
   with a comma. An input with no items is refused.
 - Items with the same memberships keep the order of the input. Long names wrap at spaces, and are
   never shortened.
+- In finding a name's first letter, invisible characters don't count, even direction marks, and nor
+  does the emoji ℹ. The stroke that stretches an Arabic word (tatweel) counts as an Arabic letter. A
+  name in any other right-to-left script, such as Syriac or Thaana, is set left to right.
 - Groups take twelve colors in the order in which they're named. Later groups reuse them with dashed
   and then dotted lines, and after 36 the styles repeat.
 - The output may not be the input file, even if the shell opened one or both, as with `<` or `>>`.

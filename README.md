@@ -34,6 +34,11 @@ a group that has a colon, or a name that would start a line with `#`. Inside the
 On an indented line, an item that has a colon needs them too, so that a stray space before
 `Pro: Boards` is reported as a mistake. Elsewhere it doesn't, as in `Free: Support: email`.
 
+A name's first letter sets its direction, for items, groups and the title. If that letter is of the
+Hebrew or Arabic script, all of the name's lines are set right to left. Digits, punctuation and emoji
+before it don't count. A name with no letter stays left to right, and so does a Hebrew or Arabic name
+that starts with a Latin word.
+
 ## How it works
 
 Items with identical memberships form a cluster (`clusters`), which takes one cell of a grid. Each

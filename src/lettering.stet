@@ -16,7 +16,7 @@ const card_gap = 4
 const short_block_height = 150
 
 // A name, broken into lines. `extent` includes the style's padding.
-pub data Caption { lines: List<Text>, extent: Extent }
+pub data Caption { lines: List<Text>, is_right_to_left: Bool, extent: Extent }
 
 pub data Card { caption: Caption, rect: Rect }
 
@@ -30,8 +30,26 @@ pub fn caption(name: Str, style: Style) -> Caption {
   height = lines.size * style.line_height
   Caption {
     lines,
+    is_right_to_left: is_right_to_left(name),
     extent: Extent { width: width + 2 * style.pad_x, height: height + 2 * style.pad_y },
   }
+}
+
+// This stroke stretches an Arabic word. Unicode gives it no script, since others borrow it.
+const tatweel: Char = '\u{640}'
+
+// Unicode counts this one emoji, ℹ, as a letter.
+const information_emoji: Char = '\u{2139}'
+
+// The first letter that can be seen decides.
+fn is_right_to_left(name: Str) -> Bool {
+  for c in name.chars {
+    if unicode.is_letter(c) and c != information_emoji and not unicode.is_default_ignorable(c) {
+      return c == tatweel or unicode.script(c) is :hebrew | :arabic
+    }
+  }
+
+  false
 }
 
 // Sets the names in as few columns as keep the block from being much taller than it's wide.

@@ -102,5 +102,9 @@ fn text(caption: Caption, rect: Rect, style: Style) -> Html {
     lines.push("<tspan x='{x}' y='{first_baseline + index * style.line_height}'>{line}</tspan>")
   }
 
-  "<text font-size='{style.font_size}'>{lines}</text>"
+  if caption.is_right_to_left {
+    "<text direction='rtl' font-size='{style.font_size}'>{lines}</text>"
+  } else {
+    "<text font-size='{style.font_size}'>{lines}</text>"
+  }
 }
