@@ -8,6 +8,7 @@
 5. Every patch of a group carries the group's name.
 6. Nothing is hidden: no outline runs along another or through a name, and no name covers another.
 7. An item with a colon is never drawn from an indented line unless it was in quotation marks.
+8. Two names that differ in a visible character are never drawn as one.
 
 ## Other rules
 - An outline has no holes. A group that surrounds an outsider leaves an opening.

@@ -55,8 +55,9 @@ split that a higher `--effort` would join.
 ## What's proved, and what's tested
 
 Proved, for runs that finish:
-- No two items that were read have the same name, and no two groups do. Which spellings count as the
-  same name is only tested.
+- No two items that were read have the same name, and no two groups do.
+- A name with no invisible characters is compared whole, once its spaces and its Unicode spelling have
+  been tidied. That tidying, and the comparison of other names, are only tested.
 - Each item is in exactly one cluster, which has exactly the item's groups, and has one card in that
   cluster's block.
 - Every cluster is in exactly one cell of the grid, however the search moves them.
@@ -83,6 +84,8 @@ Only tested:
   against every rule in NOTES.md. That covers where each name's letters are, the title, the colors, and
   what's painted over what. In pictures of 500 items, they only check that each is shown once, inside
   exactly its own outlines.
+- That names which differ in a visible character stay apart. Every visible character in Unicode is
+  tried at the start, middle and end of a name.
 - Reading the input, refusing an output that would overwrite it, and that a failed or killed run
   leaves an existing `-o` picture as it was.
 

@@ -83,8 +83,17 @@ fn normalized(text: Str) -> Text { unicode.nfc(unicode.words(text).join(" ")) }
 
 // Returns a name as it's compared, without the invisible characters that pasted text often has.
 fn look_of(name: Str) -> Text {
+  // Nothing is left out of a name that has no invisible characters.
+  claim if name.char_list().all(c => not unicode.is_default_ignorable(c)) {
+    result == normalized(name)
+  }
+
   var look = "", follows_ascii = true
   for c in name.chars {
+    invariant if name.char_list().all(other => not unicode.is_default_ignorable(other)) {
+      look.bytes + _rest.bytes == name.bytes
+    }
+
     if unicode.is_default_ignorable(c) and (follows_ascii or not changes_shape(c)) { continue }
     look.push_char(c)
     follows_ascii = c <= '~'

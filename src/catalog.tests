@@ -52,8 +52,10 @@ data Listed { sample: Sample, is_quoted: Bool }
 data Line { is_indented: Bool, items: List<Listed> }
 
 fn Listed.written(self) -> Text {
-  if @is_quoted { `"` + @sample.text.replace(`"`, `""`) + `"` } else { @sample.text }
+  if @is_quoted { quoted(@sample.text) } else { @sample.text }
 }
+
+fn quoted(name: Str) -> Text { `"` + name.replace(`"`, `""`) + `"` }
 
 test "an item with a colon needs quotation marks only if its line is indented" (lines: List<Line>) {
   var input = "X: a\n  # Y: later\n", names: List<Text> = ["a"]
@@ -112,6 +114,52 @@ test "quotation marks protect commas, colons and each other" {
 test "names that look alike are the same name, but case matters" {
   expect summary("X: caf\u{e9}  bar\nY: cafe\u{301}\u{a0}bar, Caf\u{e9} bar")
     == ["caf\u{e9} bar<X Y>", "Caf\u{e9} bar<Y>"]
+}
+
+test "names that differ only in a sign are different names" {
+  expect summary("Pro: C, Email\nPro+: C, C++, E-mail\n")
+    == ["C<Pro Pro+>", "Email<Pro>", "C++<Pro+>", "E-mail<Pro+>"]
+}
+
+// This goes by Unicode's lists, and not by the program's idea of what can be seen.
+fn visible_characters(first: Int, last: Int) -> List<Char> {
+  var unseen = Set.of([0xfffe, 0xffff])
+  for property in ["White_Space", "Default_Ignorable_Code_Point", "Control"] {
+    for range in (unicode.property_ranges(property) else panic("it's a property")).chunks(2) {
+      for code in range[0]..=range[1] { unseen.add(code) }
+    }
+  }
+
+  var found = List<Char>()
+  for code in first..=last {
+    if not unseen.has(code) and Char.of(u32(code)) is some(c) { found.push(c) }
+  }
+
+  found
+}
+
+// Two names can then only be merged if they're two spellings of the same characters.
+test "no visible character is dropped or changed when a name is read and compared" {
+  set_time_limit(120s)
+  plane = each(0..=16)
+  for batch in visible_characters(plane * 0x10000, plane * 0x10000 + 0xffff).chunks(64) {
+    names = batch.map(c => "{c}a{c}{c} {Int(c)}{c}")
+    items = parse("X: " + names.map(name => quoted(name)).join(", ")).items
+    expect items.map(item => look_of(item.name)) == names.map(name => unicode.nfc(name))
+  }
+}
+
+test "one more character, anywhere in a name, makes another group and another item" {
+  name = each("Pro", "C++ 2.0", "\u{200b}a\u{ad}b", "\u{5d0}\u{5d1}", "👩\u{200d}💻")
+  for c in visible_characters(0, 0x17f) + ['\u{301}', '™', '語', '🚀'] {
+    for at in 0..=name.char_count() {
+      var longer = name.char_list()
+      longer.insert(at, c)
+      pair: List<Text> = [name, unicode.nfc(longer.map(char => "{char}").join(""))]
+      expect summary(pair.map(one => "{quoted(one)}: {quoted(one)}").join("\n"))
+        == pair.map(one => "{one}<{one}>")
+    }
+  }
 }
 
 test "a name that would show nothing is blank, but a joiner inside a name is kept" {
