@@ -34,7 +34,10 @@ test "no white space before a group's line gives its items to the group above" {
   line = each("Y: b", "Y:", ": b", "Y, Z: b", `5" Y: b`, `Y: "b"`, `"Y": b`, `"Y: 1", Z: b`)
   for space in " \t\u{a0}\u{1680}\u{2000}\u{200a}\u{202f}\u{205f}\u{3000}".chars {
     for indent in ["{space}", "{space}{space}", "\u{feff}{space}", "{space}\u{200b}"] {
-      expect parse("X: a\n{indent}{line}\n  c") fails InputError { line: 2, .. }
+      expect parse("X: a\n{indent}{line}\n  c") fails InputError {
+        problem: :indented_colon,
+        line: 2,
+      }
     }
   }
 }

@@ -78,6 +78,7 @@ test "a stray indent before a group is refused, with its line and both ways out"
     ("Free: Boards\n Pro: Boards, Timeline\n", 2),
     ("Free: Boards\n\tSales, marketing: Leads\n", 2),
     ("Free: Boards\n  Comments\n\n  : Roadmap\n", 4),
+    ("Free: Boards\n \"Tier: 2\": Boards, Timeline\n", 2),
   )
   message = "an indented item has a colon: remove the indent, or put the item in quotation marks"
   with_tool(() => {
