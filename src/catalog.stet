@@ -142,7 +142,7 @@ fn Reader.read_line(edit self, bytes: [u8], line_number: Int) {
   heading = @heading else fail Problem.no_group_above
 
   while not scanner.is_at_end() {
-    name = read_item(edit scanner, is_indented)
+    name = read_name(edit scanner, ',', is_indented)
     edit item = @items.get_or_insert(look_of(name), Member { name })
     if heading is :in_group(id) { item.groups.add(id) }
     _ = scanner.eat(",")
@@ -151,23 +151,17 @@ fn Reader.read_line(edit self, bytes: [u8], line_number: Int) {
 
 fn Reader.read_heading(edit self, edit scanner: scan.Scanner, line_number: Int) -> Heading {
   if eat_first_visible(edit scanner, ":") { return :ungrouped }
-  name = read_name(edit scanner, ':')
+  name = read_name(edit scanner, ':', is_indented: false)
   if not scanner.eat(":") { fail Problem.missing_colon }
   new_group = Group { name, id: @groups.size, first_line: line_number }
   :in_group(@groups.get_or_insert(look_of(name), new_group).id)
 }
 
-// On an indented line, a bare colon may be that of a group with a stray space before it.
-fn read_item(edit scanner: scan.Scanner, is_indented: Bool) -> Text {
-  is_quoted = unicode.split_prefix_where(scanner.rest, is_invisible).1.starts_with("\"")
-  name = read_name(edit scanner, ',')
-  if is_indented and not is_quoted and name.has(':') { fail Problem.indented_colon }
-  name
-}
-
 // Reads as far as `separator` or the end. Inside quotation marks, two of them stand for one.
-fn read_name(edit scanner: scan.Scanner, separator: Ascii) -> Text {
-  if not eat_first_visible(edit scanner, "\"") { return tidy_name(scanner.eat_until(separator)) }
+fn read_name(edit scanner: scan.Scanner, separator: Ascii, is_indented: Bool) -> Text {
+  if not eat_first_visible(edit scanner, "\"") {
+    return tidy_name(read_unquoted(edit scanner, separator, is_indented))
+  }
 
   var name = ""
   loop {
@@ -177,8 +171,16 @@ fn read_name(edit scanner: scan.Scanner, separator: Ascii) -> Text {
     name.push('"')
   }
 
-  if not scanner.eat_until(separator).chars.all(is_invisible) { fail Problem.after_quote }
+  rest = read_unquoted(edit scanner, separator, is_indented)
+  if not rest.chars.all(is_invisible) { fail Problem.after_quote }
   tidy_name(name)
+}
+
+// On an indented line, a bare colon may be that of a group with a stray space before it.
+fn read_unquoted(edit scanner: scan.Scanner, separator: Ascii, is_indented: Bool) -> Str {
+  text = scanner.eat_until(separator)
+  if is_indented and text.has(':') { fail Problem.indented_colon }
+  text
 }
 
 // Reads past `mark` if it's the next thing that can be seen, and otherwise reads nothing.
