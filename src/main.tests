@@ -45,6 +45,45 @@ test "a name or title that starts in Hebrew or Arabic is set right to left" with
   })
 }
 
+test "items with colons are drawn whole, in exactly this picture" with scenarios {
+  picture = """
+    <svg xmlns='http://www.w3.org/2000/svg' width='174' height='166' viewBox='-20 -20 174 166' font-family='Arial, Helvetica, Liberation Sans, sans-serif' text-anchor='middle' fill='#1f2430'>
+    <rect x='-20' y='-20' width='174' height='166' fill='#fff'/>
+    <path class='tint' d='M 5 30 A 16 16 0 0 1 21 14 L 113 14 A 16 16 0 0 1 129 30 L 129 105 A 16 16 0 0 1 113 121 L 21 121 A 16 16 0 0 1 5 105 Z' fill='#1f66c1' fill-opacity='0.08'/>
+    <g class='patch' fill='#fff' font-weight='bold'><path d='M 5 30 A 16 16 0 0 1 21 14 L 113 14 A 16 16 0 0 1 129 30 L 129 105 A 16 16 0 0 1 113 121 L 21 121 A 16 16 0 0 1 5 105 Z' fill='none' stroke='#1f66c1' stroke-width='2' stroke-dasharray='none'/><rect x='14' y='4' width='53' height='20' rx='10' fill='#1f66c1'/><text font-size='13'><tspan x='40' y='18'>Free</tspan></text></g>
+    <g class='item'><rect x='14' y='32' width='106' height='24' rx='5' fill='#fff' stroke='#c9ced8'/><text font-size='13'><tspan x='67' y='48'>Support: email</tspan></text></g>
+    <g class='item'><rect x='14' y='60' width='106' height='24' rx='5' fill='#fff' stroke='#c9ced8'/><text font-size='13'><tspan x='67' y='76'>Export: PDF</tspan></text></g>
+    <g class='item'><rect x='14' y='88' width='106' height='24' rx='5' fill='#fff' stroke='#c9ced8'/><text font-size='13'><tspan x='67' y='104'>Boards</tspan></text></g>
+    </svg>
+
+    """
+  input = "Free: Support: email\n  \"Export: PDF\", Boards\n  # Pro: later\n"
+  with_tool(() => {
+    expect run_command("", input: input) == CommandResult { stdout: picture }
+  })
+}
+
+test "names that differ in a sign are drawn apart, in exactly this picture" with scenarios {
+  picture = """
+    <svg xmlns='http://www.w3.org/2000/svg' width='251' height='168' viewBox='-20 -20 251 168' font-family='Arial, Helvetica, Liberation Sans, sans-serif' text-anchor='middle' fill='#1f2430'>
+    <rect x='-20' y='-20' width='251' height='168' fill='#fff'/>
+    <path class='tint' d='M 5 30 A 16 16 0 0 1 21 14 L 110 14 A 16 16 0 0 1 126 30 L 126 107 A 16 16 0 0 1 110 123 L 21 123 A 16 16 0 0 1 5 107 Z' fill='#1f66c1' fill-opacity='0.08'/>
+    <path class='tint' d='M 80 54 A 16 16 0 0 1 96 38 L 190 38 A 16 16 0 0 1 206 54 L 206 101 A 16 16 0 0 1 190 117 L 96 117 A 16 16 0 0 1 80 101 Z' fill='#c94f0c' fill-opacity='0.08'/>
+    <g class='patch' fill='#fff' font-weight='bold'><path d='M 5 30 A 16 16 0 0 1 21 14 L 110 14 A 16 16 0 0 1 126 30 L 126 107 A 16 16 0 0 1 110 123 L 21 123 A 16 16 0 0 1 5 107 Z' fill='none' stroke='#1f66c1' stroke-width='2' stroke-dasharray='none'/><rect x='14' y='4' width='45' height='20' rx='10' fill='#1f66c1'/><text font-size='13'><tspan x='36' y='18'>Pro</tspan></text></g>
+    <g class='patch' fill='#fff' font-weight='bold'><path d='M 80 54 A 16 16 0 0 1 96 38 L 190 38 A 16 16 0 0 1 206 54 L 206 101 A 16 16 0 0 1 190 117 L 96 117 A 16 16 0 0 1 80 101 Z' fill='none' stroke='#c94f0c' stroke-width='2' stroke-dasharray='none'/><rect x='139' y='28' width='54' height='20' rx='10' fill='#c94f0c'/><text font-size='13'><tspan x='166' y='42'>Pro+</tspan></text></g>
+    <g class='item'><rect x='89' y='70' width='28' height='24' rx='5' fill='#fff' stroke='#c9ced8'/><text font-size='13'><tspan x='103' y='86'>C</tspan></text></g>
+    <g class='item'><rect x='14' y='70' width='53' height='24' rx='5' fill='#fff' stroke='#c9ced8'/><text font-size='13'><tspan x='40' y='86'>Email</tspan></text></g>
+    <g class='item'><rect x='139' y='56' width='58' height='24' rx='5' fill='#fff' stroke='#c9ced8'/><text font-size='13'><tspan x='168' y='72'>C++</tspan></text></g>
+    <g class='item'><rect x='139' y='84' width='58' height='24' rx='5' fill='#fff' stroke='#c9ced8'/><text font-size='13'><tspan x='168' y='100'>E-mail</tspan></text></g>
+    </svg>
+
+    """
+  with_tool(() => {
+    expect run_command("", input: "Pro: C, Email\nPro+: C, C++, E-mail\n")
+      == CommandResult { stdout: picture }
+  })
+}
+
 test "the seed and the effort are read, and the effort's range is checked" with scenarios {
   with_tool(() => {
     input = "X: a, b, c, d\nY: b, d, e, f\nZ: c, d, f, g"
