@@ -81,13 +81,15 @@ Only tested:
   placement of two groups on a few tiny grids, and for tangles of up to 1,000 clusters.
 - Tracing, breaking names into lines, and all the way from cells and lanes to the SVG. The tests read
   finished SVGs back, for generated groups of up to 30 items in shuffled placements, and measure them
-  against every rule in NOTES.md. That covers where each name's letters are, the title, the colors, and
-  what's painted over what. In pictures of 500 items, they only check that each is shown once, inside
-  exactly its own outlines.
+  against rules 1 to 6 in NOTES.md. That covers where each name's letters are, the title, the colors,
+  and what's painted over what. In pictures of 500 items, they only check that each is shown once,
+  inside exactly its own outlines.
+- Which names are marked as right to left in the SVG. Putting their words in order is left to the
+  viewer.
 - That names which differ in a visible character stay apart. Every visible character in Unicode is
   tried at the start, middle and end of a name.
-- Reading the input, refusing an output that would overwrite it, and that a failed or killed run
-  leaves an existing `-o` picture as it was.
+- Reading the input, including the rule on indented colons, refusing an output that would overwrite
+  it, and that a failed or killed run leaves an existing `-o` picture as it was.
 
 Neither: that the arrangement is the best one, and that a name fits its card in every font and script.
 Widths are estimates, and are only tested for emoji, and for Arial's symbols and its Latin, Greek and
