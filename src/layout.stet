@@ -98,9 +98,7 @@ fn find_routes(edit tracks: Tracks, territory: Territory, tags: [Caption]) -> Li
 
   borders = tracing.trace(territory)
   var routes = List<Route>()
-  for index, border in take borders {
-    invariant routes.size == index
-
+  for border in take borders {
     tag = tags[border.group].extent
     routes.push(find_lanes(edit tracks, territory, border, tag))
   }
