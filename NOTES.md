@@ -1,14 +1,24 @@
 # Notes
 
+## Open questions
+- With `--only`, should a sheet's other columns count toward "the input's order and first spelling"?
+  For now they do, as a list's other groups do. So in the row `Seats,10,5,10`, `Seats: 10` comes before
+  `Seats: 5` even if the first plan isn't drawn.
+
 ## Rules that must always hold
-1. Every item appears exactly once, by name.
+1. Every item appears exactly once, by name. With `--only`, that's every item of the chosen groups,
+   and no other appears.
 2. An item is inside the outlines of all the groups that it belongs to, and of no others.
 3. A group that's wholly contained in another is drawn within it.
 4. Groups that share no item never overlap.
 5. Every patch of a group carries the group's name.
 6. Nothing is hidden: no outline runs along another or through a name, and no name covers another.
-7. An item with a colon is never drawn from an indented line unless it was in quotation marks.
+7. An item with a colon is never drawn from a list's indented line unless it was in quotation marks.
 8. Two names that differ in a visible character are never drawn as one.
+9. Each cell of a sheet that isn't a no gives its group exactly one item, and the group gets no other.
+10. Choosing groups never changes which items a drawn group has.
+11. The same groups and items, in the same order, give the same picture byte for byte, from a sheet,
+    from a choice or from a list.
 
 ## Other rules
 - An outline has no holes. A group that surrounds an outsider leaves an opening.
@@ -27,10 +37,25 @@
 - In finding a name's first letter, invisible characters don't count, even direction marks, and nor
   does the emoji ℹ. The stroke that stretches an Arabic word (tatweel) counts as an Arabic letter. A
   name in any other right-to-left script, such as Syriac or Thaana, is set left to right.
-- Groups take twelve colors in the order in which they're named. Later groups reuse them with dashed
-  and then dotted lines, and after 36 the styles repeat.
+- The groups that are drawn take twelve colors in the order in which the input names them. Later
+  groups reuse them with dashed and then dotted lines, and after 36 the styles repeat.
 - The output may not be the input file, even if the shell opened one or both, as with `<` or `>>`.
   A run that fails leaves an existing `-o` picture as it was.
+
+In a sheet:
+- Blank rows and wholly blank columns are skipped before anything else, so the table may start at B2.
+  A blank row may have any number of cells. Other rows' cells are counted with the blank ones.
+- As in a list, a quotation mark only quotes at the start of a cell. That goes for finding the
+  separator too. A sheet with no separator has one column, of items in no group.
+- Values are compared as names are, so `10 GB` and `10 gb` are two items. Two rows may have one name
+  if they draw different items, as a heading `Storage` and a row of sizes do.
+- A mark's case is ignored by Unicode's full folding, so `ß` matches `SS`. `x` and `×` are two marks.
+  A WORD with a control character is a wrong option.
+- A no is content, so a row or column of noes needs a name.
+- A mistake in a group is reported at the row that names the groups.
+- With `--only`, every row still needs the right number of cells, and every quoted cell has to be
+  closed, with nothing after it. Bytes that aren't UTF-8 are only refused in a cell that's used, or at
+  the very start of the file, as in UTF-16.
 
 The owner has settled these:
 - A group is split rather than cross a group with which it shares no item, or leave its container. A
