@@ -79,7 +79,10 @@ pub fn tidy_name(text: Str) -> Text {
   name
 }
 
-fn normalized(text: Str) -> Text { unicode.nfc(unicode.words(text).join(" ")) }
+// Returns what a name is compared by, for text that hasn't been tidied and may not be a valid name.
+pub fn key_of(text: Str) -> Text { look_of(normalized(text)) }
+
+pub fn normalized(text: Str) -> Text { unicode.nfc(unicode.words(text).join(" ")) }
 
 // Returns a name as it's compared, without the invisible characters that pasted text often has.
 fn look_of(name: Str) -> Text {

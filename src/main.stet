@@ -1,8 +1,9 @@
-// outlines [FILE] [-o FILE] [--title TEXT] [--seed N] [--effort N]
+// outlines [FILE] [-o FILE] [--title TEXT] [--seed N] [--effort N] [--only NAME]...
 import cli
 import io
 import system
-import ./catalog
+import ./catalog { Catalog }
+import ./choice
 import ./content { Content }
 import ./placement { Search }
 import ./svg
@@ -15,12 +16,13 @@ data Options {
   title: Text?,           // a heading above the picture
   seed: Int = 1,          // another number gives another arrangement
   effort: Effort = 10,    // how long to search for a clear arrangement
+  only: List<Text>,       // draw just this group and its items (may be repeated)
 }
 
 type Effort = Int where 0 <= it <= 1000
 
 Options is cli.Cli {
-  file as "FILE", out as "-o --out FILE", title as "--title TEXT"
+  file as "FILE", out as "-o --out FILE", title as "--title TEXT", only as "--only NAME"
 }
 
 // Each case holds the message for the user.
@@ -47,10 +49,19 @@ fn read_title(options: Options) -> Text? {
   }
 }
 
+fn read_catalog(input: [u8], options: Options) -> Catalog {
+  choice.apply(catalog.parse(input), options.only) catch e {
+    fail match e {
+      catalog.InputError(mistake) => Failure.bad_input(mistake.message())
+      choice.UnknownGroup(unknown) => Failure.cannot_start("--only: {unknown.message()}")
+    }
+  }
+}
+
 fn run(options: Options) {
   title = read_title(options)
   input = read_input(options) catch io.Error(e) { fail Failure.cannot_start("{e}") }
-  listed = catalog.parse(input) catch e { fail Failure.bad_input(e.message()) }
+  listed = read_catalog(input, options)
 
   content = Content.of(listed)
   layout = placement.arrange(content, Search { seed: options.seed, effort: options.effort })
