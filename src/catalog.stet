@@ -65,7 +65,7 @@ const other_line_breaks: List<Text> = [
 ]
 
 // A break that didn't end its line would count as a space, and join two groups' lists into one.
-fn with_line_feeds(input: [u8]) -> List<u8> {
+pub fn with_line_feeds(input: [u8]) -> List<u8> {
   var text = copy input
   for line_break in other_line_breaks { text = text.replace(line_break, "\n") }
   text
@@ -74,7 +74,7 @@ fn with_line_feeds(input: [u8]) -> List<u8> {
 // Returns a name as it's drawn.
 pub fn tidy_name(text: Str) -> Text {
   name = normalized(text)
-  if name.chars.all(is_invisible) { fail Problem.blank_name }
+  if is_blank(name) { fail Problem.blank_name }
   if name.chars.any(is_unprintable) { fail Problem.unprintable }
   name
 }
@@ -111,7 +111,9 @@ fn changes_shape(c: Char) -> Bool {
     | '\u{e0020}'..='\u{e007f}' | '\u{e0100}'..='\u{e01ef}'
 }
 
-fn is_invisible(c: Char) -> Bool { c.is_space() or unicode.is_default_ignorable(c) }
+pub fn is_invisible(c: Char) -> Bool { c.is_space() or unicode.is_default_ignorable(c) }
+
+pub fn is_blank(text: Str) -> Bool { text.chars.all(is_invisible) }
 
 // Returns true for control characters, and for the two others that XML can't hold.
 fn is_unprintable(c: Char) -> Bool {
@@ -160,23 +162,27 @@ fn Reader.read_heading(edit self, edit scanner: scan.Scanner, line_number: Int) 
   :in_group(@groups.get_or_insert(look_of(name), new_group).id)
 }
 
-// Reads as far as `separator` or the end. Inside quotation marks, two of them stand for one.
+// Reads as far as `separator` or the end.
 fn read_name(edit scanner: scan.Scanner, separator: Ascii, is_indented: Bool) -> Text {
   if not eat_first_visible(edit scanner, "\"") {
     return tidy_name(read_unquoted(edit scanner, separator, is_indented))
   }
 
-  var name = ""
-  loop {
-    name.add(scanner.eat_until('"'))
-    if not scanner.eat("\"") { fail Problem.unclosed_quote }
-    if not scanner.eat("\"") { break }
-    name.push('"')
-  }
-
+  name = read_quoted(edit scanner)
   rest = read_unquoted(edit scanner, separator, is_indented)
-  if not rest.chars.all(is_invisible) { fail Problem.after_quote }
+  if not is_blank(rest) { fail Problem.after_quote }
   tidy_name(name)
+}
+
+// Reads from after an opening quotation mark, past the closing one. Two of them stand for one.
+pub fn read_quoted(edit scanner: scan.Scanner) -> Text {
+  var text = ""
+  loop {
+    text.add(scanner.eat_until('"'))
+    if not scanner.eat("\"") { fail Problem.unclosed_quote }
+    if not scanner.eat("\"") { return text }
+    text.push('"')
+  }
 }
 
 // On an indented line, a bare colon may be that of a group with a stray space before it.
