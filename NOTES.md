@@ -50,7 +50,6 @@ In a sheet:
 - Values are compared as names are, so `10 GB` and `10 gb` are two items. Two rows may have one name
   if they draw different items, as a heading `Storage` and a row of sizes do.
 - A mark's case is ignored by Unicode's full folding, so `ß` matches `SS`. `x` and `×` are two marks.
-  A WORD with a control character is a wrong option.
 - A no is content, so a row or column of noes needs a name.
 - A mistake in a group is reported at the row that names the groups.
 - With `--only`, every row still needs the right number of cells, and every quoted cell has to be

@@ -1,0 +1,46 @@
+// Says what a sheet's cell means.
+import unicode
+import ./catalog
+
+pub type Meaning = yes | no | unclear | value
+
+// `given` has the words of `--yes` and `--no`, by their keys.
+pub type Marks { given: Map<Text, Meaning> }
+
+pub data WrongWord { message: Text }
+
+pub fn Marks.of(yes_words: [Text], no_words: [Text]) -> Marks {
+  var given = Map<Text, Meaning>()
+  for word in yes_words { given[key_of_word(word, "--yes")] = :yes }
+  for word in no_words {
+    if given.get_or_insert(key_of_word(word, "--no"), :no) == :yes {
+      fail WrongWord { message: "\"{word}\" is given to both --yes and --no" }
+    }
+  }
+
+  Marks { given }
+}
+
+pub fn Marks.meaning(self, cell: Str) -> Meaning {
+  if catalog.is_blank(cell) { return :no }
+  key = key_of(cell)
+  @given.get(key) else usual_meaning(key)
+}
+
+table usual_meaning(key: Str) -> Meaning {
+  "yes" or "y" or "true" or "✓" or "✔" or "✅" => :yes
+  "no" or "n" or "false" or "n/a"              => :no
+  "-" or "–" or "—" or "✕" or "✗" or "✘" or "❌" => :no
+  "x" or "×"                                   => :unclear
+  else                                         => :value
+}
+
+fn key_of_word(word: Str, option: Str) -> Text {
+  if catalog.is_blank(word) { fail WrongWord { message: "{option}: the word is blank" } }
+  key_of(word)
+}
+
+// Case folding only treats equivalent spellings alike once they're decomposed.
+fn key_of(mark: Str) -> Text {
+  catalog.key_of(unicode.fold_full(unicode.nfd(mark.replace("\u{fe0f}", ""))))
+}
