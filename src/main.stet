@@ -1,11 +1,15 @@
 // outlines [FILE] [-o FILE] [--title TEXT] [--seed N] [--effort N] [--only NAME]...
+//          [--sheet [--yes WORD]... [--no WORD]...]
 import cli
 import io
 import system
 import ./catalog { Catalog }
 import ./choice
 import ./content { Content }
+import ./marks { Marks }
 import ./placement { Search }
+import ./rows
+import ./sheet
 import ./svg
 
 // Draws named items as an SVG picture, with a rounded outline around each group.
@@ -17,12 +21,20 @@ data Options {
   seed: Int = 1,          // another number gives another arrangement
   effort: Effort = 10,    // how long to search for a clear arrangement
   only: List<Text>,       // draw just this group and its items (may be repeated)
+  sheet: Bool,            // read a table, with a column for each group and a row for each item
+  yes: List<Text>,        // a word that means yes in the sheet (may be repeated)
+  no: List<Text>,         // a word that means no in the sheet (may be repeated)
 }
 
 type Effort = Int where 0 <= it <= 1000
 
 Options is cli.Cli {
-  file as "FILE", out as "-o --out FILE", title as "--title TEXT", only as "--only NAME"
+  file as "FILE",
+  out as "-o --out FILE",
+  title as "--title TEXT",
+  only as "--only NAME",
+  yes as "--yes WORD",
+  no as "--no WORD"
 }
 
 // Each case holds the message for the user.
@@ -49,10 +61,22 @@ fn read_title(options: Options) -> Text? {
   }
 }
 
-fn read_catalog(input: [u8], options: Options) -> Catalog {
-  choice.apply(catalog.parse(input), options.only) catch e {
+fn read_marks(options: Options) -> Marks {
+  if not options.sheet and not (options.yes.is_empty() and options.no.is_empty()) {
+    fail Failure.cannot_start("--yes and --no need --sheet")
+  }
+
+  Marks.of(options.yes, options.no) catch e { fail Failure.cannot_start(e.message) }
+}
+
+fn read_catalog(input: [u8], marks: Marks, options: Options) -> Catalog {
+  {
+    if options.sheet { return sheet.parse(input, marks, options.only) }
+    choice.apply(catalog.parse(input), options.only)
+  } catch e {
     fail match e {
       catalog.InputError(mistake) => Failure.bad_input(mistake.message())
+      rows.Mistake(mistake) => Failure.bad_input(mistake.message())
       choice.UnknownGroup(unknown) => Failure.cannot_start("--only: {unknown.message()}")
     }
   }
@@ -60,8 +84,9 @@ fn read_catalog(input: [u8], options: Options) -> Catalog {
 
 fn run(options: Options) {
   title = read_title(options)
+  marks = read_marks(options)
   input = read_input(options) catch io.Error(e) { fail Failure.cannot_start("{e}") }
-  listed = read_catalog(input, options)
+  listed = read_catalog(input, marks, options)
 
   content = Content.of(listed)
   layout = placement.arrange(content, Search { seed: options.seed, effort: options.effort })

@@ -173,3 +173,81 @@ test "an unknown group is a wrong option, and a list is still checked whole" wit
       == failure(1, "line 2: this group has no items")
   })
 }
+
+test "a sheet as a spreadsheet saves it is drawn in exactly this picture" with scenarios {
+  picture = """
+    <svg xmlns='http://www.w3.org/2000/svg' width='292' height='318' viewBox='-20 -20 292 318' font-family='Arial, Helvetica, Liberation Sans, sans-serif' text-anchor='middle' fill='#1f2430'>
+    <rect x='-20' y='-20' width='292' height='318' fill='#fff'/>
+    <path class='tint' d='M 5 94 A 16 16 0 0 1 21 78 L 231 78 A 16 16 0 0 1 247 94 L 247 211 A 16 16 0 0 1 231 227 L 21 227 A 16 16 0 0 1 5 211 Z' fill='#c94f0c' fill-opacity='0.08'/>
+    <path class='tint' d='M 11 112 A 10 10 0 0 1 21 102 L 143 102 A 16 16 0 0 1 159 118 L 159 257 A 16 16 0 0 1 143 273 L 27 273 A 16 16 0 0 1 11 257 Z' fill='#1a8547' fill-opacity='0.08'/>
+    <path class='tint' d='M 17 21 A 7 7 0 0 1 24 14 L 143 14 A 10 10 0 0 1 153 24 L 153 137 A 16 16 0 0 1 137 153 L 33 153 A 16 16 0 0 1 17 137 Z' fill='#1f66c1' fill-opacity='0.08'/>
+    <g class='patch' fill='#fff' font-weight='bold'><path d='M 5 94 A 16 16 0 0 1 21 78 L 231 78 A 16 16 0 0 1 247 94 L 247 211 A 16 16 0 0 1 231 227 L 21 227 A 16 16 0 0 1 5 211 Z' fill='none' stroke='#c94f0c' stroke-width='2' stroke-dasharray='none'/><rect x='172' y='68' width='45' height='20' rx='10' fill='#c94f0c'/><text font-size='13'><tspan x='194' y='82'>Pro</tspan></text></g>
+    <g class='patch' fill='#fff' font-weight='bold'><path d='M 11 112 A 10 10 0 0 1 21 102 L 143 102 A 16 16 0 0 1 159 118 L 159 257 A 16 16 0 0 1 143 273 L 27 273 A 16 16 0 0 1 11 257 Z' fill='none' stroke='#1a8547' stroke-width='2' stroke-dasharray='none'/><rect x='26' y='92' width='60' height='20' rx='10' fill='#1a8547'/><text font-size='13'><tspan x='56' y='106'>Team</tspan></text></g>
+    <g class='patch' fill='#fff' font-weight='bold'><path d='M 17 21 A 7 7 0 0 1 24 14 L 143 14 A 10 10 0 0 1 153 24 L 153 137 A 16 16 0 0 1 137 153 L 33 153 A 16 16 0 0 1 17 137 Z' fill='none' stroke='#1f66c1' stroke-width='2' stroke-dasharray='none'/><rect x='26' y='4' width='53' height='20' rx='10' fill='#1f66c1'/><text font-size='13'><tspan x='52' y='18'>Free</tspan></text></g>
+    <g class='item'><rect x='54' y='120' width='62' height='24' rx='5' fill='#fff' stroke='#c9ced8'/><text font-size='13'><tspan x='85' y='136'>Boards</tspan></text></g>
+    <g class='item'><rect x='34' y='166' width='101' height='24' rx='5' fill='#fff' stroke='#c9ced8'/><text font-size='13'><tspan x='84' y='182'>Import, export</tspan></text></g>
+    <g class='item'><rect x='34' y='194' width='101' height='24' rx='5' fill='#fff' stroke='#c9ced8'/><text font-size='13'><tspan x='84' y='210'># of seats: 10</tspan></text></g>
+    <g class='item'><rect x='176' y='32' width='57' height='24' rx='5' fill='#fff' stroke='#c9ced8'/><text font-size='13'><tspan x='204' y='48'>Limits</tspan></text></g>
+    <g class='item'><rect x='39' y='32' width='92' height='24' rx='5' fill='#fff' stroke='#c9ced8'/><text font-size='13'><tspan x='85' y='48'># of seats: 1</tspan></text></g>
+    <g class='item'><rect x='172' y='120' width='66' height='24' rx='5' fill='#fff' stroke='#c9ced8'/><text font-size='13'><tspan x='205' y='136'>Support</tspan></text></g>
+    <g class='item'><rect x='26' y='240' width='118' height='24' rx='5' fill='#fff' stroke='#c9ced8'/><text font-size='13'><tspan x='85' y='256'>Support: Priority</tspan></text></g>
+    </svg>
+
+    """
+  input = "\u{feff}Feature,Free,Pro,Team,\r\nBoards,Yes,✔\u{fe0f},TRUE,\r\n\"Import,\nexport\",—,y,✓,\r\n,,,,\r\nLimits,,,,\r\n# of seats,1,10,10,\r\nSupport,no,yes,Priority,\r\n"
+  with_tool(() => {
+    write_file("plans.csv", input)
+    expect run_command("--sheet plans.csv") == CommandResult { stdout: picture }
+  })
+}
+
+test "a sheet with semicolons and its own marks is drawn in exactly this picture" with scenarios {
+  picture = """
+    <svg xmlns='http://www.w3.org/2000/svg' width='202' height='208' viewBox='-20 -20 202 208' font-family='Arial, Helvetica, Liberation Sans, sans-serif' text-anchor='middle' fill='#1f2430'>
+    <rect x='-20' y='-20' width='202' height='208' fill='#fff'/>
+    <path class='tint' d='M 5 30 A 16 16 0 0 1 21 14 L 141 14 A 16 16 0 0 1 157 30 L 157 147 A 16 16 0 0 1 141 163 L 21 163 A 16 16 0 0 1 5 147 Z' fill='#c94f0c' fill-opacity='0.08'/>
+    <path class='tint' d='M 11 48 A 10 10 0 0 1 21 38 L 141 38 A 10 10 0 0 1 151 48 L 151 101 A 16 16 0 0 1 135 117 L 27 117 A 16 16 0 0 1 11 101 Z' fill='#1f66c1' fill-opacity='0.08'/>
+    <g class='patch' fill='#fff' font-weight='bold'><path d='M 5 30 A 16 16 0 0 1 21 14 L 141 14 A 16 16 0 0 1 157 30 L 157 147 A 16 16 0 0 1 141 163 L 21 163 A 16 16 0 0 1 5 147 Z' fill='none' stroke='#c94f0c' stroke-width='2' stroke-dasharray='none'/><rect x='20' y='4' width='52' height='20' rx='10' fill='#c94f0c'/><text font-size='13'><tspan x='46' y='18'>Plus</tspan></text></g>
+    <g class='patch' fill='#fff' font-weight='bold'><path d='M 11 48 A 10 10 0 0 1 21 38 L 141 38 A 10 10 0 0 1 151 48 L 151 101 A 16 16 0 0 1 135 117 L 27 117 A 16 16 0 0 1 11 101 Z' fill='none' stroke='#1f66c1' stroke-width='2' stroke-dasharray='none'/><rect x='20' y='28' width='60' height='20' rx='10' fill='#1f66c1'/><text font-size='13'><tspan x='50' y='42'>Basis</tspan></text></g>
+    <g class='item'><rect x='20' y='56' width='122' height='24' rx='5' fill='#fff' stroke='#c9ced8'/><text font-size='13'><tspan x='81' y='72'>Boards</tspan></text></g>
+    <g class='item'><rect x='20' y='84' width='122' height='24' rx='5' fill='#fff' stroke='#c9ced8'/><text font-size='13'><tspan x='81' y='100'>Speicher: 0,5 GB</tspan></text></g>
+    <g class='item'><rect x='29' y='130' width='104' height='24' rx='5' fill='#fff' stroke='#c9ced8'/><text font-size='13'><tspan x='81' y='146'>Import, Export</tspan></text></g>
+    </svg>
+
+    """
+  input = ";Basis;Plus\nBoards;X;Ja\nImport, Export;nein;x\nSpeicher;0,5 GB;0,5 GB\n"
+  with_tool(() => {
+    expect run_command("--sheet --yes x --yes ja --no Nein", input: input)
+      == CommandResult { stdout: picture }
+  })
+}
+
+test "a mistake in a sheet is reported with its row, and nothing is drawn" with scenarios {
+  (input, message) = each(
+    (
+      "Feature,Free,Pro\n\"Import\nand export\",✓,✓\n\nTimeline,x,✓\n",
+      `row 4: x under "Free" may mean yes or no: say which with --yes x or --no x`,
+    ),
+    (
+      "Feature,Free,Pro\nBoards,yes,yes\nCredits,1,000,\n",
+      "row 3: this row has 4 cells, but the first has 3",
+    ),
+    (
+      "Feature,Free,Pro\nStorage,1 GB,10 GB\nBoards,yes,yes\nStorage: 10 GB,yes,no\n",
+      `row 4: "Storage: 10 GB" is also drawn by row 2`,
+    ),
+  )
+  with_tool(() => {
+    expect run_command("--sheet", input: input) == failure(1, message)
+  })
+}
+
+test "a wrong --yes or --no is a wrong option" with scenarios {
+  with_tool(() => {
+    expect run_command("in --yes x") == failure(2, "--yes and --no need --sheet")
+    expect run_command("in --no x") == failure(2, "--yes and --no need --sheet")
+    expect run_command("in --sheet --no=") == failure(2, "--no: the word is blank")
+    expect run_command("in --sheet --no X --yes x")
+      == failure(2, `"X" is given to both --yes and --no`)
+  })
+}

@@ -1,0 +1,61 @@
+fn read(input: Str, only: [Text] = []) -> Catalog { parse(input, Marks.of([], []), only) }
+
+fn refusal(input: [u8], only: [Text] = []) -> Text? {
+  _ = parse(input, Marks.of([], []), only) catch Mistake(mistake) { return mistake.message() }
+  none
+}
+
+test "a yes gives the row's item, and a value gives an item of its own" {
+  expect read("Feature,Free,Pro\nBoards,yes,yes\nStorage,1 GB,10 GB\nSeats,0,1") == catalog.parse(
+    "Free: Boards\nPro: Boards\nFree: Storage: 1 GB\nPro: Storage: 10 GB\nFree: Seats: 0\nPro: Seats: 1"
+  )
+}
+
+test "groups with the same value share it, as it was first spelled, and case matters" {
+  expect read("F,A,B,C,D\n Disk ,1\u{a0} GB\u{200b},yes,\"1\nGB\",1 gb")
+    == catalog.parse("A: Disk: 1 GB\u{200b}\nB: Disk\nC: Disk: 1 GB\nD: Disk: 1 gb")
+}
+
+test "a row of noes is an item in no group" {
+  expect read("F,A\nLimits,\n# of seats,y\nLater,n/a")
+    == catalog.parse(": Limits\nA: # of seats\n: Later")
+  expect read("Feature\na\nb") == catalog.parse(": a, b")
+}
+
+test "the first cell is ignored, and the table may start at B2" {
+  input = each(",A\na,y", "A,A\na,y", "\u{1b},A\na,y", ",,\n,F,A\n,a,y", "F,,A,\na,,y,")
+  expect read(input) == catalog.parse("A: a")
+}
+
+test "two rows may have one name if they draw different items" {
+  expect read("F,A,B\nDisk,,\nDisk,1,\nDisk,,2") == catalog.parse(": Disk\nA: Disk: 1\nB: Disk: 2")
+}
+
+test "two rows that would draw the same name are refused, with both rows" {
+  expect refusal("F,A,B\na,y,n\n\na,n,y") == `row 4: "a" is also drawn by row 2`
+  expect refusal("F,A\nb,y\na\u{200b},\na,") == `row 4: "a" is also drawn by row 3`
+  expect refusal("F,A,B\na,1,\na,,1") == `row 3: "a: 1" is also drawn by row 2`
+  expect refusal("F,A\na: b,c\na,b: c") == `row 3: "a: b: c" is also drawn by row 2`
+}
+
+test "a mistake in a group is reported at the row that names the groups" {
+  expect refusal("\nF,A,A\u{200b}\na,y,y") == "row 2: two groups are named \"A\u{200b}\""
+  expect refusal("F,A,B\na,y,no") == `row 1: the group "B" has no items`
+  expect refusal("F,A,B\na,y,") == `row 1: the group "B" has no items`
+  expect refusal("F,A") == `row 1: the group "A" has no items`
+  expect refusal("F,A,\na,y,\nb,y,no") == "row 1: a column has no name, but has content in row 3"
+  expect refusal("F,A\u{1b}\na,y") == "row 1: a name holds a control character"
+}
+
+test "a mistake in a row is reported with that row" {
+  expect refusal("F,A\na,y\n,{each("y", "no", "1")}") == "row 3: this row has content but no name"
+  expect refusal("F,A\na\u{1b},y") == "row 2: a name holds a control character"
+  expect refusal("F,A\na,1\u{1b}") == "row 2: a name holds a control character"
+  expect refusal(concat(["F,A\na,", [0xe9]])) == "row 2: this isn't UTF-8 text"
+  expect refusal("F,,A,B\na,,y,×")
+    == `row 2: × under "B" may mean yes or no: say which with --yes × or --no ×`
+}
+
+test "a sheet with nothing to draw is refused" {
+  expect read(each("", ",,\n", "Feature\n")) fails InputError { problem: :no_items, line: none }
+}
