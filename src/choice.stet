@@ -1,5 +1,5 @@
 // Narrows what was read to the groups that `--only` names.
-import ./catalog { Catalog, Item, key_of }
+import ./catalog { Catalog, Item, is_blank, key_of, normalized }
 
 pub data UnknownGroup { name: Text, groups: List<Text> }
 
@@ -17,7 +17,11 @@ pub fn Choice.of(groups: [Text], names: [Text]) -> Choice {
   keys = groups.map(group => key_of(group))
   wanted = names.map(name => key_of(name))
   for index, key in wanted {
-    if not keys.has(key) { fail UnknownGroup { name: names[index], groups } }
+    // A sheet may have columns with no name, which can't be chosen.
+    if is_blank(key) or not keys.has(key) {
+      named = groups.filter(group => not is_blank(group)).map(group => normalized(group))
+      fail UnknownGroup { name: names[index], groups: named }
+    }
   }
 
   var chosen = List<Size>()

@@ -59,3 +59,36 @@ test "a mistake in a row is reported with that row" {
 test "a sheet with nothing to draw is refused" {
   expect read(each("", ",,\n", "Feature\n")) fails InputError { problem: :no_items, line: none }
 }
+
+test "the names and content of the columns that aren't chosen can't cause a refusal" {
+  name = each("", "Notes", "\u{1b}")
+  cell = each("x", "no", "yes", "\u{1b}", "b")
+  input = concat(["F,{name},A,{name},Empty\na,{cell},y,Jos", [0xe9], ",\na: b,,y,{cell},"])
+  expect parse(input, Marks.of([], []), ["A"]) == catalog.parse("A: a, a: b")
+}
+
+test "nor can the name of a row that isn't drawn" {
+  expect read("F,A,B\na,,\na,y,\na,no,y\n,no,y\n\u{1b},,", ["A"]) == catalog.parse("A: a")
+}
+
+test "what's chosen is still checked, and every row has to split" {
+  expect refusal("F,A,B,A\na,y,y,y", ["A"]) == `row 1: two groups are named "A"`
+  expect refusal("F,A,B\na,n,y", ["A"]) == `row 1: the group "A" has no items`
+  expect refusal("F,A,B\n,y,y", ["A"]) == "row 2: this row has content but no name"
+  expect refusal("F,A,B\na,y,\na,y,", ["A"]) == `row 3: "a" is also drawn by row 2`
+  expect refusal("F,A,B\na,y,\n,,b,c", ["A"]) == "row 3: this row has 4 cells, but the first has 3"
+  expect refusal("F,A,B\na,y,\"b\nc,y,", ["A"]) == "row 2: a quotation mark is never closed"
+}
+
+test "the first cell and a column with no name aren't groups that can be chosen" {
+  name = each("Feature", "", " \u{200b}", "a")
+  expect read("Feature,\" Pro\nplan\",,A\na,y,note,y", [name]) fails choice.UnknownGroup {
+    groups,
+    ..,
+  } and groups == ["Pro plan", "A"]
+}
+
+test "a choice keeps the whole sheet's order and first spelling" {
+  expect read("F,A,B,C\nSeats,10\u{200b},5,10", ["C", "B"])
+    == catalog.parse(": Seats: 10\u{200b}\nB: Seats: 5\nC: Seats: 10")
+}
