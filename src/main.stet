@@ -20,10 +20,10 @@ data Options {
   title: Text?,           // a heading above the picture
   seed: Int = 1,          // another number gives another arrangement
   effort: Effort = 10,    // how long to search for a clear arrangement
-  only: List<Text>,       // draw just this group and its items (may be repeated)
+  only: List<Text>,       // draw just this group and its items
   sheet: Bool,            // read a table, with a column for each group and a row for each item
-  yes: List<Text>,        // a word that means yes in the sheet (may be repeated)
-  no: List<Text>,         // a word that means no in the sheet (may be repeated)
+  yes: List<Text>,        // a word that means yes in the sheet
+  no: List<Text>,         // a word that means no in the sheet
 }
 
 type Effort = Int where 0 <= it <= 1000
