@@ -10,10 +10,20 @@ pub fn UnknownGroup.message(self) -> Text {
 }
 
 // `groups` has the input's position of each group that's drawn, in ascending order.
-pub type Choice { pub readonly groups: List<Size>, is_everything: Bool }
+pub type Choice { pub readonly groups: List<Size>, pub readonly is_everything: Bool }
+  claim if @is_everything {
+    every place, group in @groups { group == place }
+  }
 
 // With no names, everything is drawn, even the items that are in no group.
 pub fn Choice.of(groups: [Text], names: [Text]) -> Choice {
+  // The groups that are named are chosen, and no others, each once and in the input's order.
+  claim if succeeds {
+    result.is_everything == names.is_empty()
+      and result.groups
+        == range_list(0, groups.size).filter(group => is_named(groups[group], names))
+  }
+
   keys = groups.map(group => key_of(group))
   wanted = names.map(name => key_of(name))
   for index, key in wanted {
@@ -34,6 +44,12 @@ pub fn Choice.of(groups: [Text], names: [Text]) -> Choice {
 
 // Returns the items that are drawn, with their groups numbered among those that are drawn.
 pub fn Choice.narrow(self, take items: List<Item>) -> List<Item> {
+  claim every place, group in @groups { names_in(result, place) == names_in(items, group) }
+  claim result.map(item => item.name)
+    == items
+      .filter(item => @is_everything or @groups.any(group => item.groups.has(group)))
+      .map(item => item.name)
+
   if @is_everything { return items }
   var drawn = List<Item>()
   for item in items {
@@ -45,6 +61,9 @@ pub fn Choice.narrow(self, take items: List<Item>) -> List<Item> {
 }
 
 fn Choice.renumber(self, groups: [Size]) -> List<Size> {
+  claim every place, group in @groups { result.has(place) == groups.has(group) }
+  claim result.is_empty() == not @groups.any(group => groups.has(group))
+
   var places = List<Size>()
   for place, group in @groups {
     if groups.has(group) { places.push(place) }
@@ -54,7 +73,39 @@ fn Choice.renumber(self, groups: [Size]) -> List<Size> {
 }
 
 pub fn apply(take whole: Catalog, names: [Text]) -> Catalog {
+  // The named groups are drawn, in the input's order.
+  claim if succeeds {
+    result.groups == whole.groups.filter(group => is_named(group, names))
+  }
+
+  // Each has exactly the items that it had, in the same order.
+  claim if succeeds {
+    every place, name in result.groups {
+      any group in 0..whole.groups.size {
+        whole.groups[group] == name
+          and names_in(result.items, place) == names_in(whole.items, group)
+      }
+    }
+  }
+
   choice = Choice.of(whole.groups, names)
+  proof positions_give_names(whole.groups, names, whole.groups.size)
   groups = choice.groups.map(group => whole.groups[group])
   Catalog { groups, items: choice.narrow(take whole.items) }
+}
+
+spec fn is_named(group: Text, names: [Text]) -> Bool {
+  names.size == 0 or any name in names { key_of(name) == key_of(group) }
+}
+
+pub spec fn names_in(items: [Item], group: Int) -> [Text] {
+  items.filter(item => item.groups.has(group)).map(item => item.name)
+}
+
+proof fn positions_give_names(groups: [Text], names: [Text], count: Int) {
+  require 0 <= count <= groups.size
+  claim range_list(0, count).filter(at => is_named(groups[at], names)).map(at => groups[at])
+    == groups[..count].filter(group => is_named(group, names))
+
+  if count > 0 { positions_give_names(groups, names, count - 1) }
 }

@@ -11,6 +11,12 @@ import ./rows { Mistake, Row }
 
 // `only` names the groups to draw, or is empty to draw everything.
 pub fn parse(input: [u8], marks: Marks, only: [Text]) -> Catalog {
+  // No two items have the same name, and no two groups do.
+  claim if succeeds {
+    result.items.all_distinct(item => key_of(item.name))
+      and result.groups.all_distinct(name => key_of(name))
+  }
+
   all_rows = rows.split(input)
   header = all_rows.first() else fail InputError { problem: :no_items }
   body = all_rows[1..]
@@ -19,7 +25,13 @@ pub fn parse(input: [u8], marks: Marks, only: [Text]) -> Catalog {
 
   var items = List<Item>(), first_rows = Map<Text, Int>(), used = BitSet.new()
   for row in body {
+    invariant items.all_distinct(other => key_of(other.name))
+    invariant every other in items { first_rows.has(key_of(other.name)) }
+
     for item in read_items(row, header, choice, marks) {
+      invariant items.all_distinct(other => key_of(other.name))
+      invariant every other in items { first_rows.has(key_of(other.name)) }
+
       key = key_of(item.name)
       if first_rows.get(key) is some(first) {
         fail Mistake { row: row.number, reason: "\"{item.name}\" is also drawn by row {first}" }
@@ -45,6 +57,8 @@ pub fn parse(input: [u8], marks: Marks, only: [Text]) -> Catalog {
 fn column_of(group: Size) -> Size { group + 1 }
 
 fn read_groups(header: Row, body: [Row], choice: Choice) -> List<Text> {
+  claim if succeeds { result.all_distinct(name => key_of(name)) }
+
   var names = List<Text>(), keys = Set<Text>()
   for group in choice.groups {
     column = column_of(group)
@@ -97,16 +111,64 @@ fn check_name(row: Row) {
 // `cells` has one for each group. Those that aren't drawn are here too, so that a choice can't
 // change the order or the spelling of the items.
 fn items_in(feature: Str, cells: [Text], marks: Marks) -> List<Item> {
+  // A yes or a value gives its group one item, of the right name, and any other cell gives none.
+  claim every group, cell in cells {
+    every item in result {
+      item.groups.has(group) == is_called(item_name(feature, cell, marks), key_of(item.name))
+    }
+  }
+
+  claim every cell in cells {
+    if item_name(feature, cell, marks) returns some(name) {
+      any item in result { key_of(item.name) == key_of(name) }
+    }
+  }
+
+  claim result.all_distinct(item => key_of(item.name))
+
+  items = merge(cells.map(cell => item_name(feature, cell, marks)))
+  if items.is_empty() { [Item { name: feature, groups: [] }] } else { items }
+}
+
+// `names` has what each group is given. Groups that are given the same name share one item.
+fn merge(names: [Text?]) -> List<Item> {
+  claim every group, name in names {
+    every item in result { item.groups.has(group) == is_called(name, key_of(item.name)) }
+  }
+
+  claim every given in names {
+    if given is some(name) {
+      any item in result { key_of(item.name) == key_of(name) }
+    }
+  }
+
+  claim result.all_distinct(item => key_of(item.name))
+
   var items = Map<Text, Item>()
-  for group, cell in cells {
-    name = item_name(feature, cell, marks) else continue
+  for group, given in names {
+    invariant every key, item in items { key == key_of(item.name) }
+    invariant every key, item in items {
+      every other: Size {
+        item.groups.has(other) == (other < group and is_called(names[other], key))
+      }
+    }
+
+    invariant every earlier in names[..group] {
+      if earlier is some(name) { items.has(key_of(name)) }
+    }
+
+    name = given else continue
     items.get_or_insert(key_of(name), Item { name, groups: [] }).groups.push(group)
   }
 
-  if items.is_empty() { [Item { name: feature, groups: [] }] } else { items.values() }
+  items.values()
 }
 
+spec fn is_called(given: Text?, key: Text) -> Bool { given is some(name) and key_of(name) == key }
+
 fn item_name(feature: Str, cell: Str, marks: Marks) -> Text? {
+  claim (result is not none) == (marks.meaning(cell) is :yes | :value)
+
   match marks.meaning(cell) {
     :yes => feature
     :value => "{feature}: {normalized(cell)}"
