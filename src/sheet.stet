@@ -25,9 +25,6 @@ pub fn parse(input: [u8], marks: Marks, only: [Text]) -> Catalog {
 
   var items = List<Item>(), first_rows = Map<Text, Int>(), used = BitSet.new()
   for row in body {
-    invariant items.all_distinct(other => key_of(other.name))
-    invariant every other in items { first_rows.has(key_of(other.name)) }
-
     for item in read_items(row, header, choice, marks) {
       invariant items.all_distinct(other => key_of(other.name))
       invariant every other in items { first_rows.has(key_of(other.name)) }
