@@ -49,6 +49,7 @@ pub fn Choice.narrow(self, take items: List<Item>) -> List<Item> {
     == items
       .filter(item => @is_everything or @groups.any(group => item.groups.has(group)))
       .map(item => item.name)
+  claim @is_everything or every item in result { is_in_a_group(item, @groups.size) }
 
   if @is_everything { return items }
   var drawn = List<Item>()
@@ -63,6 +64,7 @@ pub fn Choice.narrow(self, take items: List<Item>) -> List<Item> {
 fn Choice.renumber(self, groups: [Size]) -> List<Size> {
   claim every place, group in @groups { result.has(place) == groups.has(group) }
   claim result.is_empty() == not @groups.any(group => groups.has(group))
+  claim every place in result { place < @groups.size }
 
   var places = List<Size>()
   for place, group in @groups {
@@ -88,6 +90,11 @@ pub fn apply(take whole: Catalog, names: [Text]) -> Catalog {
     }
   }
 
+  // No other item is drawn.
+  claim if succeeds and not names.is_empty() {
+    every item in result.items { is_in_a_group(item, result.groups.size) }
+  }
+
   choice = Choice.of(whole.groups, names)
   proof positions_give_names(whole.groups, names, whole.groups.size)
   groups = choice.groups.map(group => whole.groups[group])
@@ -98,7 +105,11 @@ spec fn is_named(group: Text, names: [Text]) -> Bool {
   names.size == 0 or any name in names { key_of(name) == key_of(group) }
 }
 
-pub spec fn names_in(items: [Item], group: Int) -> [Text] {
+spec fn is_in_a_group(item: Item, group_count: Int) -> Bool {
+  item.groups.size > 0 and every group in item.groups { group < group_count }
+}
+
+spec fn names_in(items: [Item], group: Int) -> [Text] {
   items.filter(item => item.groups.has(group)).map(item => item.name)
 }
 
