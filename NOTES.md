@@ -4,6 +4,9 @@
 - With `--only`, should a sheet's other columns count toward "the input's order and first spelling"?
   For now they do, as a list's other groups do. So in the row `Seats,10,5,10`, `Seats: 10` comes before
   `Seats: 5` even if the first plan isn't drawn.
+- Is a sheet's first column skipped too if it's wholly blank? For now it is, so that a table may start
+  at B2. The cost is that a sheet with a blank first cell and no row names at all isn't refused: its
+  first plan's column is read as the names.
 
 ## Rules that must always hold
 1. Every item appears exactly once, by name. With `--only`, that's every item of the chosen groups,
@@ -43,8 +46,8 @@
   A run that fails leaves an existing `-o` picture as it was.
 
 In a sheet:
-- Blank rows and wholly blank columns are skipped before anything else, so the table may start at B2.
-  A blank row may have any number of cells. Other rows' cells are counted with the blank ones.
+- The first row is the first that isn't blank. A blank row may have any number of cells, but another
+  row's count includes its cells in blank columns.
 - As in a list, a quotation mark only quotes at the start of a cell. That goes for finding the
   separator too. A sheet with no separator has one column, of items in no group.
 - Values are compared as names are, so `10 GB` and `10 gb` are two items. Two rows may have one name

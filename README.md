@@ -6,6 +6,7 @@ can see which groups overlap and which contain others.
     stet build
     tmp/main examples/plans.txt --title "Features by plan" -o plans.svg
     printf 'Free: Boards\nPro: Boards, Timeline\n' | tmp/main > small.svg
+    tmp/main --sheet examples/plans.csv --only Free --only Starter --only Business -o slide.svg
 
 | Option | |
 |-|-|
@@ -13,12 +14,15 @@ can see which groups overlap and which contain others.
 | `--title TEXT` | Adds a heading. |
 | `--seed N` | Tries another arrangement. The same input and options always give the same picture. |
 | `--effort N` | Searches for longer or shorter, from 0 to 1000. The default is 10. |
+| `--sheet` | Reads a table from a spreadsheet, instead of a list. |
+| `--yes WORD`, `--no WORD` | Adds a mark for a sheet's cells. Each may be repeated. |
+| `--only NAME` | Draws just this group. It may be repeated. |
 
 It exits with 1 for a mistake in the input, 2 for a wrong option or a file that can't be read, and 3
 if the picture can't be written. It refuses, with 2, to write to its own input file. That can't save
 the input from `> FILE`, which the shell empties before the program starts.
 
-## Input
+## Lists
 
 Each line names a group and lists its items. An item is in every group that lists it.
 
@@ -39,6 +43,48 @@ Hebrew or Arabic script, all of the name's lines are set right to left. Digits, 
 before it don't count. A name with no letter stays left to right, and so does a Hebrew or Arabic name
 that starts with a Latin word.
 
+## Sheets
+
+With `--sheet`, the input is a table in UTF-8, such as a spreadsheet saves as CSV.
+
+    Feature,Free,Pro
+    Boards,yes,yes
+    Timeline,no,yes
+    Storage,1 GB,10 GB
+
+The first row names the groups, apart from its first cell, and each later row's first cell names an
+item. Blank rows and wholly blank columns are skipped. The separator is the first comma, semicolon or
+tab outside quotation marks. Quoting and names are as in a list, but a quoted cell may hold line
+breaks, which count as spaces, and there are no comments or indents.
+
+| A cell that holds | Means |
+|-|-|
+| `yes` `y` `true` `✓` `✔` `✅` | The row's item is in this group. |
+| nothing, or `no` `n` `false` `n/a` `-` `–` `—` `✕` `✗` `✘` `❌` | It isn't. A row of noes is an item in no group. |
+| `x` `×` | Yes in some sheets and no in others, so it's refused until you say which, as with `--yes x`. |
+| anything else | A value. The group gets an item such as `Storage: 10 GB`, which it shares with the groups that have the same value. |
+
+`--yes` and `--no` override this table. Marks are compared as names are, but ignoring case and the
+emoji selector U+FE0F. Join a word that starts with a dash to its option, as in `--no=--`. Even `0`
+and `1` are values, so to draw a sheet of ones and zeros, write:
+
+    tmp/main --sheet --yes 1 --no 0 matrix.csv -o matrix.svg
+
+Groups are in column order. Items are in row order, and left to right within a row.
+
+A sheet is refused if a row has more or fewer cells than the first, a row or column has content but no
+name, two groups have one name, a group has no items, or two rows would draw the same name. The
+message gives the row's number as the spreadsheet shows it.
+
+## Choosing groups
+
+`--only` draws just the groups that it names, from a list or a sheet. Other items are left out, even
+those in no group. Groups and items keep the input's order and first spelling, whatever the order of
+the options. A name that no group has is a wrong option, and the message lists the groups.
+
+A list is still checked whole. A sheet's other columns, such as Notes, only have to split into cells,
+and the name of a row that isn't drawn isn't checked.
+
 ## How it works
 
 Items with identical memberships form a cluster (`clusters`), which takes one cell of a grid. Each
@@ -49,8 +95,8 @@ about to get few patches, few corners and short lines.
 
 A few dozen different memberships take about a second, 3,000 about 25 seconds and 9,000 about 100, on
 four cores. The number of items matters less: 80,000 with one membership take a second, and 320,000
-about 12. Past about fifty memberships, the picture is right but hard to read, and a group may be
-split that a higher `--effort` would join.
+about 12, from a list or a sheet. Past about fifty memberships, the picture is right but hard to read,
+and a group may be split that a higher `--effort` would join.
 
 ## What's proved, and what's tested
 
@@ -58,6 +104,12 @@ Proved, for runs that finish:
 - No two items that were read have the same name, and no two groups do.
 - A name with no invisible characters is compared whole, once its spaces and its Unicode spelling have
   been tidied. That tidying, and the comparison of other names, are only tested.
+- Once a row of a sheet has been split into cells, each yes or value gives its column's group exactly
+  one item, and the row gives that group no other. Telling which cells those are, spelling the items,
+  and putting the rows together are only tested.
+- If `--only` is accepted for a list, exactly the groups that it names are kept, in the input's order.
+  Each keeps exactly its items, in their order, and no other item is kept. A sheet's columns and rows
+  go through the same proved steps, but handing them over is only tested.
 - Each item is in exactly one cluster, which has exactly the item's groups, and has one card in that
   cluster's block.
 - Every cluster is in exactly one cell of the grid, however the search moves them.
@@ -67,9 +119,9 @@ Proved, for runs that finish:
 - Where two outlines follow the same side of the same cells, they get different lanes, with a gap
   between them. If one group contains the other, the container gets the outer lane.
 
-The proofs start from the items as they were read, and stop at cells and lanes. None is about
-positions in pixels, or about the SVG. Nor do they say that every patch gets an outline, or that an
-outline follows its region.
+Apart from a sheet's rows, the proofs start from the items as they were read. They stop at the grid's
+cells and lanes. None is about positions in pixels, or about the SVG. Nor do they say that every patch
+gets an outline, or that an outline follows its region.
 
 Checked on every run, where a failure would stop the program with exit code 101 and no picture:
 - No traced outline is the edge of a hole.
@@ -88,6 +140,9 @@ Only tested:
   viewer.
 - That names which differ in a visible character stay apart. Every visible character in Unicode is
   tried at the start, middle and end of a name.
+- That a sheet, a choice and a list with the same groups and items give the same picture, and which
+  sheets and choices are refused. Generated sheets are compared with a plain model and with their lists,
+  and the pictures of one with 20,000 rows are compared byte for byte.
 - Reading the input, including the rule on indented colons, refusing an output that would overwrite
   it, and that a failed or killed run leaves an existing `-o` picture as it was.
 
