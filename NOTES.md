@@ -1,16 +1,16 @@
 # Notes
 
 ## Open questions
-- With `--only`, should a sheet's other columns count toward "the input's order and first spelling"?
-  For now they do, as a list's other groups do. So in the row `Seats,10,5,10`, `Seats: 10` comes before
-  `Seats: 5` even if the first plan isn't drawn.
-- Is a sheet's first column skipped too if it's wholly blank? For now it is, so that a table may start
-  at B2. The cost is that a sheet with a blank first cell and no row names at all isn't refused: its
-  first plan's column is read as the names.
+- What should `--shorten` do with names that it would make alike? At 12, the ticket draws both
+  `Storage: 10 GB` and `Storage: 10 TB` as `Storage: 10…`, which breaks rule 8. For now the rule wins:
+  those names are drawn whole, with no message, and the others are shortened.
+- Should `--shorten` count an invisible character that's a grapheme cluster of its own, such as a
+  zero-width space or a direction mark? For now it does, though a reader doesn't see it. So `Boards`
+  with a zero-width space after it has seven characters.
 
 ## Rules that must always hold
 1. Every item appears exactly once, by name. With `--only`, that's every item of the chosen groups,
-   and no other appears.
+   and no other appears. With `--shorten`, a long name may be cut.
 2. An item is inside the outlines of all the groups that it belongs to, and of no others.
 3. A group that's wholly contained in another is drawn within it.
 4. Groups that share no item never overlap.
@@ -22,6 +22,9 @@
 10. Choosing groups never changes which items a drawn group has.
 11. The same groups and items, in the same order, give the same picture byte for byte, from a sheet,
     from a choice or from a list.
+12. Without `--shorten`, no name is shortened. With `--shorten N`, only an item's name of more than N
+    characters is.
+13. A name is never cut in the middle of a character (a grapheme cluster).
 
 ## Other rules
 - An outline has no holes. A group that surrounds an outsider leaves an opening.
@@ -35,8 +38,9 @@
 - A line ends at LF, CR LF, CR or any other of Unicode's line breaks (VT, FF, NEL, LS and PS).
 - A group may be named on several lines, an item that's listed twice counts once, and a line may end
   with a comma. An input with no items is refused.
-- Items with the same memberships keep the order of the input. Long names wrap at spaces, and are
-  never shortened.
+- Items with the same memberships keep the order of the input. Long names wrap at spaces.
+- A name isn't shortened if it would then read like another drawn item's name, whole or shortened.
+  They're compared as names are, except that a zero-width non-joiner before `…` doesn't count.
 - In finding a name's first letter, invisible characters don't count, even direction marks, and nor
   does the emoji ℹ. The stroke that stretches an Arabic word (tatweel) counts as an Arabic letter. A
   name in any other right-to-left script, such as Syriac or Thaana, is set left to right.
@@ -60,6 +64,10 @@ In a sheet:
   the very start of the file, as in UTF-16.
 
 The owner has settled these:
+- With `--only`, a sheet's other columns count toward order and first spelling. So in the row
+  `Seats,10,5,10`, `Seats: 10` comes before `Seats: 5` even if the first plan isn't drawn.
+- A sheet's wholly blank first column is skipped like any other, so a table may start at B2. If the
+  rows have no names at all, the first plan's column is then read as the names.
 - A group is split rather than cross a group with which it shares no item, or leave its container. A
   container is never widened to make a route.
 - The search has a fixed length, even if a group is still split. A user who sees a split can raise
