@@ -1,3 +1,5 @@
+import ./catalog { parse }
+
 test "a name is cut only if it has more characters than the limit" {
   expect cut("Dashboards", 11) == "Dashboards" and cut("Dashboards", 10) == "Dashboards"
   expect cut("Dashboards", 9) == "Dashboar…"
@@ -58,3 +60,71 @@ test "a name is cut between its characters, at every limit" (samples: List<Sampl
     expect cut(characters.join(""), limit) == plain_cut(characters, limit)
   }
 }
+
+fn drawn_names(input: Str, limit: Limit) -> List<Text> {
+  apply(parse(input), limit).items.map(item => item.name)
+}
+
+test "items are shortened, and keep their groups, whose names stay whole" {
+  expect apply(parse("Enterprise: Boards, AI\nEducation: AI, Timeline\n: Roadmap"), 4)
+    == parse("Enterprise: Boa…, AI\nEducation: AI, Tim…\n: Roa…")
+}
+
+test "only the names that would become alike stay whole" {
+  input = "X: Storage: 10 GB, Scheduled reminders\nY: Storage: 10 TB, Storage: 100 GB"
+  expect drawn_names(input, 12)
+    == ["Storage: 10 GB", "Scheduled r…", "Storage: 10 TB", "Storage: 100 GB"]
+  expect drawn_names(input, 13)
+    == ["Storage: 10 GB", "Scheduled re…", "Storage: 10 TB", "Storage: 100…"]
+}
+
+test "a name stays whole if another was typed as its short form, before or after it" {
+  expect drawn_names("X: Auto…, Automations", 5) == ["Auto…", "Automations"]
+  expect drawn_names("X: Automations, Auto…", 5) == ["Automations", "Auto…"]
+  expect drawn_names("X: Automations, Auto", 5) == ["Auto…", "Auto"]
+  expect drawn_names("X: Auto…\u{200b}", 5) == ["Auto…"]
+}
+
+test "short forms that differ only in what can't be seen are alike" {
+  names = each<List<Text>>(
+    ["Plan\u{200b}ning", "Plan B or C"],
+    ["Plans\u{200d} A", "Plans B"],
+    ["برنام\u{200c}ها و", "برنامک ها"],
+  )
+  expect drawn_names("X: " + names.join(", "), 6) == names
+}
+
+test "short forms that differ in a flag's tags aren't alike" {
+  england = "🏴\u{e0067}\u{e0062}\u{e0065}\u{e006e}\u{e0067}\u{e007f}"
+  wales = "🏴\u{e0067}\u{e0062}\u{e0077}\u{e006c}\u{e0073}\u{e007f}"
+  expect drawn_names("X: {england} law, {wales} law", 2) == ["{england}…", "{wales}…"]
+}
+
+// There are few enough pieces that names often start alike.
+table Piece | text: Str {
+  letter    | "a"
+  word      | " b"
+  ellipsis  | "…"
+  unseen    | "\u{200b}"
+}
+
+test "no two items are drawn alike, and a name is only spared if it would be" (
+  spellings: List<List<Piece>>,
+) {
+  typed = spellings.map(pieces => "a" + pieces.first_items(6).map(piece => piece.text).join(""))
+  listed = parse("X: a, " + typed.join(", "))
+  names = listed.items.map(item => item.name)
+  for limit in 2..=8 {
+    drawn = apply(listed, limit).items.map(item => item.name)
+    expect Set.of(drawn.map(name => visible(name))).size == names.size
+
+    shorts = names.map(name => plain_cut(name.char_list().map(c => "{c}"), limit))
+    for index, short in shorts {
+      others = names[..index] + names[index + 1..] + shorts[..index] + shorts[index + 1..]
+      is_alike = others.any(other => visible(other) == visible(short))
+      expect drawn[index] == if is_alike { names[index] } else { short }
+    }
+  }
+}
+
+fn visible(name: Str) -> Text { name.replace("\u{200b}", "") }
