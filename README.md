@@ -17,6 +17,7 @@ can see which groups overlap and which contain others.
 | `--sheet` | Reads a table from a spreadsheet, instead of a list. |
 | `--yes WORD`, `--no WORD` | Adds a mark for a sheet's cells. Each may be repeated. |
 | `--only NAME` | Draws just this group. It may be repeated. |
+| `--shorten N` | Cuts items' names to N characters, from 2 to 1000. |
 
 It exits with 1 for a mistake in the input, 2 for a wrong option or a file that can't be read, and 3
 if the picture can't be written. It refuses, with 2, to write to its own input file. That can't save
@@ -84,6 +85,20 @@ the options. A name that no group has is a wrong option, and the message lists t
 
 A list is still checked whole. A sheet's other columns, such as Notes, only have to split into cells,
 and the name of a row that isn't drawn isn't checked.
+
+## Shortening names
+
+With `--shorten N`, an item's name of more than N characters is drawn as its first N − 1, less any
+space at their end, and then `…`. At 20, `Data residency in the European Union` becomes
+`Data residency in t…`, and is measured, wrapped and given its direction as if it had been typed so.
+
+A character is a Unicode grapheme cluster, so an accented letter, a flag or a family emoji counts once.
+Spaces are tidied first, and a sheet's value is part of its item's name. Groups' names, the title and
+names in messages stay whole.
+
+A name also stays whole if it would otherwise read like another item in the picture. At 12,
+`Storage: 10 GB` and `Storage: 10 TB` would both become `Storage: 10…`, so neither is shortened. If a
+long name is still there, raise N or reword it so that it differs sooner.
 
 ## How it works
 

@@ -1,5 +1,5 @@
 // outlines [FILE] [-o FILE] [--title TEXT] [--seed N] [--effort N] [--only NAME]...
-//          [--sheet [--yes WORD]... [--no WORD]...]
+//          [--shorten N] [--sheet [--yes WORD]... [--no WORD]...]
 import cli
 import io
 import system
@@ -10,6 +10,7 @@ import ./marks { Marks }
 import ./placement { Search }
 import ./rows
 import ./sheet
+import ./shortening { Limit }
 import ./svg
 
 // Draws named items as an SVG picture, with a rounded outline around each group.
@@ -21,6 +22,7 @@ data Options {
   seed: Int = 1,          // another number gives another arrangement
   effort: Effort = 10,    // how long to search for a clear arrangement
   only: List<Text>,       // draw just this group and its items
+  shorten: Limit?,        // cut items' names to N characters, unless two would become alike
   sheet: Bool,            // read a table, with a column for each group and a row for each item
   yes: List<Text>,        // a word that means yes in the sheet
   no: List<Text>,         // a word that means no in the sheet
@@ -86,7 +88,8 @@ fn run(options: Options) {
   title = read_title(options)
   marks = read_marks(options)
   input = read_input(options) catch io.Error(e) { fail Failure.cannot_start("{e}") }
-  listed = read_catalog(input, marks, options)
+  var listed = read_catalog(input, marks, options)
+  if options.shorten is some(limit) { listed = shortening.apply(listed, limit) }
 
   content = Content.of(listed)
   layout = placement.arrange(content, Search { seed: options.seed, effort: options.effort })

@@ -273,3 +273,171 @@ test "two plans are chosen from a sheet with notes, in exactly this picture" wit
       == CommandResult { stdout: picture }
   })
 }
+
+test "a long name is shortened, in exactly this picture" with scenarios {
+  picture = """
+    <svg xmlns='http://www.w3.org/2000/svg' width='224' height='180' viewBox='-20 -20 224 180' font-family='Arial, Helvetica, Liberation Sans, sans-serif' text-anchor='middle' fill='#1f2430'>
+    <rect x='-20' y='-20' width='224' height='180' fill='#fff'/>
+    <path class='tint' d='M 5 30 A 16 16 0 0 1 21 14 L 163 14 A 16 16 0 0 1 179 30 L 179 119 A 16 16 0 0 1 163 135 L 21 135 A 16 16 0 0 1 5 119 Z' fill='#c94f0c' fill-opacity='0.08'/>
+    <path class='tint' d='M 11 48 A 10 10 0 0 1 21 38 L 163 38 A 10 10 0 0 1 173 48 L 173 73 A 16 16 0 0 1 157 89 L 27 89 A 16 16 0 0 1 11 73 Z' fill='#1f66c1' fill-opacity='0.08'/>
+    <g class='patch' fill='#fff' font-weight='bold'><path d='M 5 30 A 16 16 0 0 1 21 14 L 163 14 A 16 16 0 0 1 179 30 L 179 119 A 16 16 0 0 1 163 135 L 21 135 A 16 16 0 0 1 5 119 Z' fill='none' stroke='#c94f0c' stroke-width='2' stroke-dasharray='none'/><rect x='20' y='4' width='45' height='20' rx='10' fill='#c94f0c'/><text font-size='13'><tspan x='42' y='18'>Pro</tspan></text></g>
+    <g class='patch' fill='#fff' font-weight='bold'><path d='M 11 48 A 10 10 0 0 1 21 38 L 163 38 A 10 10 0 0 1 173 48 L 173 73 A 16 16 0 0 1 157 89 L 27 89 A 16 16 0 0 1 11 73 Z' fill='none' stroke='#1f66c1' stroke-width='2' stroke-dasharray='none'/><rect x='20' y='28' width='53' height='20' rx='10' fill='#1f66c1'/><text font-size='13'><tspan x='46' y='42'>Free</tspan></text></g>
+    <g class='item'><rect x='61' y='56' width='62' height='24' rx='5' fill='#fff' stroke='#c9ced8'/><text font-size='13'><tspan x='92' y='72'>Boards</tspan></text></g>
+    <g class='item'><rect x='20' y='102' width='144' height='24' rx='5' fill='#fff' stroke='#c9ced8'/><text font-size='13'><tspan x='92' y='118'>Data residency in t…</tspan></text></g>
+    </svg>
+
+    """
+  input = "Free: Boards\nPro: Boards, \"Data residency in the European Union, Australia or the United States\"\n"
+  with_tool(() => {
+    expect run_command("--shorten 20", input: input) == CommandResult { stdout: picture }
+  })
+}
+
+test "names are counted once they're tidy, in exactly this picture" with scenarios {
+  picture = """
+    <svg xmlns='http://www.w3.org/2000/svg' width='161' height='194' viewBox='-20 -20 161 194' font-family='Arial, Helvetica, Liberation Sans, sans-serif' text-anchor='middle' fill='#1f2430'>
+    <rect x='-20' y='-20' width='161' height='194' fill='#fff'/>
+    <path class='tint' d='M 5 30 A 16 16 0 0 1 21 14 L 100 14 A 16 16 0 0 1 116 30 L 116 133 A 16 16 0 0 1 100 149 L 21 149 A 16 16 0 0 1 5 133 Z' fill='#1f66c1' fill-opacity='0.08'/>
+    <g class='patch' fill='#fff' font-weight='bold'><path d='M 5 30 A 16 16 0 0 1 21 14 L 100 14 A 16 16 0 0 1 116 30 L 116 133 A 16 16 0 0 1 100 149 L 21 149 A 16 16 0 0 1 5 133 Z' fill='none' stroke='#1f66c1' stroke-width='2' stroke-dasharray='none'/><rect x='14' y='4' width='45' height='20' rx='10' fill='#1f66c1'/><text font-size='13'><tspan x='36' y='18'>Pro</tspan></text></g>
+    <g class='item'><rect x='14' y='32' width='93' height='24' rx='5' fill='#fff' stroke='#c9ced8'/><text font-size='13'><tspan x='60' y='48'>Dashboards</tspan></text></g>
+    <g class='item'><rect x='14' y='60' width='93' height='24' rx='5' fill='#fff' stroke='#c9ced8'/><text font-size='13'><tspan x='60' y='76'>Automatio…</tspan></text></g>
+    <g class='item'><rect x='14' y='88' width='93' height='24' rx='5' fill='#fff' stroke='#c9ced8'/><text font-size='13'><tspan x='60' y='104'>Priority…</tspan></text></g>
+    <g class='item'><rect x='14' y='116' width='93' height='24' rx='5' fill='#fff' stroke='#c9ced8'/><text font-size='13'><tspan x='60' y='132'>Audit logs</tspan></text></g>
+    </svg>
+
+    """
+  input = "Pro: Dashboards, Automations, Priority support, Audit    logs\n"
+  with_tool(() => {
+    expect run_command("--shorten 10", input: input) == CommandResult { stdout: picture }
+  })
+}
+
+test "accents, flags and emoji count once, in exactly this picture" with scenarios {
+  picture = """
+    <svg xmlns='http://www.w3.org/2000/svg' width='176' height='166' viewBox='-20 -20 176 166' font-family='Arial, Helvetica, Liberation Sans, sans-serif' text-anchor='middle' fill='#1f2430'>
+    <rect x='-20' y='-20' width='176' height='166' fill='#fff'/>
+    <path class='tint' d='M 5 30 A 16 16 0 0 1 21 14 L 115 14 A 16 16 0 0 1 131 30 L 131 105 A 16 16 0 0 1 115 121 L 21 121 A 16 16 0 0 1 5 105 Z' fill='#1f66c1' fill-opacity='0.08'/>
+    <g class='patch' fill='#fff' font-weight='bold'><path d='M 5 30 A 16 16 0 0 1 21 14 L 115 14 A 16 16 0 0 1 131 30 L 131 105 A 16 16 0 0 1 115 121 L 21 121 A 16 16 0 0 1 5 105 Z' fill='none' stroke='#1f66c1' stroke-width='2' stroke-dasharray='none'/><rect x='14' y='4' width='60' height='20' rx='10' fill='#1f66c1'/><text font-size='13'><tspan x='44' y='18'>Home</tspan></text></g>
+    <g class='item'><rect x='14' y='32' width='108' height='24' rx='5' fill='#fff' stroke='#c9ced8'/><text font-size='13'><tspan x='68' y='48'>Café 🇫🇷</tspan></text></g>
+    <g class='item'><rect x='14' y='60' width='108' height='24' rx='5' fill='#fff' stroke='#c9ced8'/><text font-size='13'><tspan x='68' y='76'>EU 🇪🇺🇨🇭…</tspan></text></g>
+    <g class='item'><rect x='14' y='88' width='108' height='24' rx='5' fill='#fff' stroke='#c9ced8'/><text font-size='13'><tspan x='68' y='104'>For 👨\u{200d}👩\u{200d}👧…</tspan></text></g>
+    </svg>
+
+    """
+  input = "Home: Cafe\u{301} 🇫🇷, EU 🇪🇺🇨🇭🇳🇴🇮🇸, For 👨\u{200d}👩\u{200d}👧 use\n"
+  with_tool(() => {
+    expect run_command("--shorten 6", input: input) == CommandResult { stdout: picture }
+  })
+}
+
+test "groups and the title stay whole, in exactly this picture" with scenarios {
+  picture = """
+    <svg xmlns='http://www.w3.org/2000/svg' width='263' height='204' viewBox='-20 -58 263 204' font-family='Arial, Helvetica, Liberation Sans, sans-serif' text-anchor='middle' fill='#1f2430'>
+    <rect x='-20' y='-58' width='263' height='204' fill='#fff'/>
+    <g class='title' font-weight='bold'><text font-size='20'><tspan x='111' y='-19'>Features by plan</tspan></text></g>
+    <path class='tint' d='M 66 30 A 16 16 0 0 1 82 14 L 202 14 A 16 16 0 0 1 218 30 L 218 105 A 16 16 0 0 1 202 121 L 82 121 A 16 16 0 0 1 66 105 Z' fill='#1f66c1' fill-opacity='0.08'/>
+    <g class='patch' fill='#fff' font-weight='bold'><path d='M 66 30 A 16 16 0 0 1 82 14 L 202 14 A 16 16 0 0 1 218 30 L 218 105 A 16 16 0 0 1 202 121 L 82 121 A 16 16 0 0 1 66 105 Z' fill='none' stroke='#1f66c1' stroke-width='2' stroke-dasharray='none'/><rect x='75' y='4' width='134' height='20' rx='10' fill='#1f66c1'/><text font-size='13'><tspan x='142' y='18'>Enterprise Cloud</tspan></text></g>
+    <g class='item'><rect x='121' y='32' width='42' height='24' rx='5' fill='#fff' stroke='#c9ced8'/><text font-size='13'><tspan x='142' y='48'>B…</tspan></text></g>
+    <g class='item'><rect x='121' y='60' width='42' height='24' rx='5' fill='#fff' stroke='#c9ced8'/><text font-size='13'><tspan x='142' y='76'>T…</tspan></text></g>
+    <g class='item'><rect x='121' y='88' width='42' height='24' rx='5' fill='#fff' stroke='#c9ced8'/><text font-size='13'><tspan x='142' y='104'>AI</tspan></text></g>
+    <g class='item'><rect x='8' y='60' width='45' height='24' rx='5' fill='#fff' stroke='#c9ced8'/><text font-size='13'><tspan x='30' y='76'>W…</tspan></text></g>
+    </svg>
+
+    """
+  input = "Enterprise Cloud: Boards, Timeline, AI\n: Whiteboards\n"
+  with_tool(() => {
+    expect run_command("--shorten 2 --title 'Features by plan'", input: input)
+      == CommandResult { stdout: picture }
+  })
+}
+
+test "a sheet's value is shortened with its name, in exactly this picture" with scenarios {
+  picture = """
+    <svg xmlns='http://www.w3.org/2000/svg' width='202' height='276' viewBox='-20 -20 202 276' font-family='Arial, Helvetica, Liberation Sans, sans-serif' text-anchor='middle' fill='#1f2430'>
+    <rect x='-20' y='-20' width='202' height='276' fill='#fff'/>
+    <path class='tint' d='M 5 30 A 16 16 0 0 1 21 14 L 141 14 A 16 16 0 0 1 157 30 L 157 113 A 16 16 0 0 1 141 129 L 21 129 A 16 16 0 0 1 5 113 Z' fill='#1f66c1' fill-opacity='0.08'/>
+    <path class='tint' d='M 11 88 A 10 10 0 0 1 21 78 L 141 78 A 10 10 0 0 1 151 88 L 151 215 A 16 16 0 0 1 135 231 L 27 231 A 16 16 0 0 1 11 215 Z' fill='#c94f0c' fill-opacity='0.08'/>
+    <g class='patch' fill='#fff' font-weight='bold'><path d='M 5 30 A 16 16 0 0 1 21 14 L 141 14 A 16 16 0 0 1 157 30 L 157 113 A 16 16 0 0 1 141 129 L 21 129 A 16 16 0 0 1 5 113 Z' fill='none' stroke='#1f66c1' stroke-width='2' stroke-dasharray='none'/><rect x='20' y='4' width='53' height='20' rx='10' fill='#1f66c1'/><text font-size='13'><tspan x='46' y='18'>Free</tspan></text></g>
+    <g class='patch' fill='#fff' font-weight='bold'><path d='M 11 88 A 10 10 0 0 1 21 78 L 141 78 A 10 10 0 0 1 151 88 L 151 215 A 16 16 0 0 1 135 231 L 27 231 A 16 16 0 0 1 11 215 Z' fill='none' stroke='#c94f0c' stroke-width='2' stroke-dasharray='none'/><rect x='20' y='68' width='45' height='20' rx='10' fill='#c94f0c'/><text font-size='13'><tspan x='42' y='82'>Pro</tspan></text></g>
+    <g class='item'><rect x='50' y='96' width='62' height='24' rx='5' fill='#fff' stroke='#c9ced8'/><text font-size='13'><tspan x='81' y='112'>Boards</tspan></text></g>
+    <g class='item'><rect x='28' y='32' width='105' height='24' rx='5' fill='#fff' stroke='#c9ced8'/><text font-size='13'><tspan x='80' y='48'>Storage: 1 GB</tspan></text></g>
+    <g class='item'><rect x='20' y='142' width='122' height='24' rx='5' fill='#fff' stroke='#c9ced8'/><text font-size='13'><tspan x='81' y='158'>Storage: 10 GB</tspan></text></g>
+    <g class='item'><rect x='20' y='170' width='122' height='24' rx='5' fill='#fff' stroke='#c9ced8'/><text font-size='13'><tspan x='81' y='186'>Support: Phon…</tspan></text></g>
+    <g class='item'><rect x='20' y='198' width='122' height='24' rx='5' fill='#fff' stroke='#c9ced8'/><text font-size='13'><tspan x='81' y='214'>Scheduled rem…</tspan></text></g>
+    </svg>
+
+    """
+  input = "Feature,Free,Pro,Notes\nBoards,yes,yes,\nStorage,1 GB,10 GB,For each seat\nSupport,no,Phone and email,\nScheduled reminders,no,yes,Slack only\n"
+  with_tool(() => {
+    write_file("plans.csv", input)
+    expect run_command("--sheet plans.csv --only Free --only Pro --shorten 14")
+      == CommandResult { stdout: picture }
+  })
+}
+
+test "a shortened Hebrew name is set right to left, in exactly this picture" with scenarios {
+  picture = """
+    <svg xmlns='http://www.w3.org/2000/svg' width='196' height='110' viewBox='-20 -20 196 110' font-family='Arial, Helvetica, Liberation Sans, sans-serif' text-anchor='middle' fill='#1f2430'>
+    <rect x='-20' y='-20' width='196' height='110' fill='#fff'/>
+    <path class='tint' d='M 5 30 A 16 16 0 0 1 21 14 L 135 14 A 16 16 0 0 1 151 30 L 151 49 A 16 16 0 0 1 135 65 L 21 65 A 16 16 0 0 1 5 49 Z' fill='#1f66c1' fill-opacity='0.08'/>
+    <g class='patch' fill='#fff' font-weight='bold'><path d='M 5 30 A 16 16 0 0 1 21 14 L 135 14 A 16 16 0 0 1 151 30 L 151 49 A 16 16 0 0 1 135 65 L 21 65 A 16 16 0 0 1 5 49 Z' fill='none' stroke='#1f66c1' stroke-width='2' stroke-dasharray='none'/><rect x='14' y='4' width='45' height='20' rx='10' fill='#1f66c1'/><text font-size='13'><tspan x='36' y='18'>Pro</tspan></text></g>
+    <g class='item'><rect x='14' y='32' width='128' height='24' rx='5' fill='#fff' stroke='#c9ced8'/><text direction='rtl' font-size='13'><tspan x='78' y='48'>לוחות מש…</tspan></text></g>
+    </svg>
+
+    """
+  input = "Pro: לוחות משימות משותפים\n"
+  with_tool(() => {
+    expect run_command("--shorten 9", input: input) == CommandResult { stdout: picture }
+  })
+}
+
+test "a shortened name is measured, wrapped and directed as if it had been typed" with scenarios {
+  (limit, name, typed) = each(
+    (
+      40,
+      "Data residency in the European Union or Australia",
+      "Data residency in the European Union or…",
+    ),
+    (6, "24/7 תמיכה", "24/7…"),
+    (4, "R&D <beta>", "R&D…"),
+  )
+  with_tool(() => {
+    expect run_command("--shorten {limit}", input: "Pro: {name}")
+      == CommandResult { stdout: run_command("", input: "Pro: {typed}").stdout }
+  })
+}
+
+test "names that would become alike are drawn whole, if both are drawn" with scenarios {
+  input = "Feature,Free,Pro\nStorage,10 GB,10 TB\nScheduled reminders,no,yes\n"
+  with_tool(() => {
+    both = run_command("", input: "Free: Storage: 10 GB\nPro: Storage: 10 TB, Scheduled r…")
+    expect run_command("--sheet --shorten 12", input: input)
+      == CommandResult { stdout: both.stdout }
+
+    one = run_command("", input: "Pro: Storage: 10…, Scheduled r…")
+    expect run_command("--sheet --shorten 12 --only Pro", input: input)
+      == CommandResult { stdout: one.stdout }
+  })
+}
+
+test "--shorten takes a whole number from 2 to 1000, and is in the help" with scenarios {
+  with_tool(() => {
+    for value in ["1", "0", "-5", "1001", "2.5", "ten", "''", "", "99999999999999999999"] {
+      refused = run_command("--shorten {value}", input: "Pro: Boards\n")
+      expect refused.exit_code == 2
+        and refused.stdout == ""
+        and refused.stderr.contains("--shorten")
+    }
+
+    expect run_command("in --shorten 1000") == CommandResult { stdout: run_command("in").stdout }
+    expect run_command("--help").stdout.contains("--shorten N")
+  })
+}
+
+test "a message has the whole name, even with --shorten" with scenarios {
+  input = "Feature,Pro\nScheduled reminders,yes\nScheduled reminders,yes\n"
+  with_tool(() => {
+    expect run_command("--sheet --shorten 5", input: input)
+      == failure(1, `row 3: "Scheduled reminders" is also drawn by row 2`)
+  })
+}

@@ -6,7 +6,7 @@ import ./catalog { Catalog, Item, key_of }
 pub type Limit = Int where 2 <= it <= 1000
 
 // A name stays whole if it could otherwise be taken for another item's.
-pub fn apply(listed: Catalog, limit: Limit) -> Catalog {
+pub fn apply(take listed: Catalog, limit: Limit) -> Catalog {
   owners = owners_of_readings(listed.items, limit)
   var items = List<Item>()
   for index, item in listed.items {
@@ -18,8 +18,7 @@ pub fn apply(listed: Catalog, limit: Limit) -> Catalog {
   Catalog { groups: listed.groups, items }
 }
 
-// Gives each reading of a name, whole or cut, its item's position, or none if several items have
-// it.
+// Says which item's name, whole or cut, has each reading. It's none if several items' names do.
 fn owners_of_readings(items: [Item], limit: Limit) -> Map<Text, Size?> {
   var owners = Map<Text, Size?>()
   for index, item in items {
@@ -32,8 +31,7 @@ fn owners_of_readings(items: [Item], limit: Limit) -> Map<Text, Size?> {
   owners
 }
 
-// A non-joiner, which is common inside Persian words, shows nothing once the next letter is cut
-// off.
+// A non-joiner, which is common inside Persian words, shows nothing once the next letter is gone.
 fn reading_of(name: Str) -> Text { key_of(name).replace("\u{200c}…", "…") }
 
 fn cut(name: Str, limit: Limit) -> Text {
