@@ -125,6 +125,10 @@ Proved, for runs that finish:
 - If `--only` is accepted for a list, exactly the groups that it names are kept, in the input's order.
   Each keeps exactly its items, in their order, and no other item is kept. A sheet's columns and rows
   go through the same proved steps, but handing them over is only tested.
+- Shortening changes nothing but items' names, and never makes two different names the same. A name of
+  N characters or fewer stays whole. A longer one is cut after N − 1 or N − 2 whole characters, unless
+  it would then read like another. Where a character ends, and that the shorter cut is made just to
+  drop a space, are only tested.
 - Each item is in exactly one cluster, which has exactly the item's groups, and has one card in that
   cluster's block.
 - Every cluster is in exactly one cell of the grid, however the search moves them.
@@ -158,6 +162,7 @@ Only tested:
 - That a sheet, a choice and a list with the same groups and items give the same picture, and which
   sheets and choices are refused. Generated sheets are compared with a plain model and with their lists,
   and the pictures of one with 20,000 rows are compared byte for byte.
+- That a shortened name gives the same picture as if it had been typed that way.
 - Reading the input, including the rule on indented colons, refusing an output that would overwrite
   it, and that a failed or killed run leaves an existing `-o` picture as it was.
 

@@ -7,9 +7,39 @@ pub type Limit = Int where 2 <= it <= 1000
 
 // A name stays whole if it could otherwise be taken for another item's.
 pub fn apply(take listed: Catalog, limit: Limit) -> Catalog {
+  // Only items' names change.
+  claim result.groups == listed.groups and result.items.size == listed.items.size
+  claim every index, item in listed.items { result.items[index].groups == item.groups }
+
+  // A name that's short enough is drawn whole.
+  claim every index, item in listed.items {
+    if unicode.grapheme_count(item.name) <= limit { result.items[index].name == item.name }
+  }
+
+  // Every other is cut, unless it would then read like another.
+  claim every index, item in listed.items {
+    result.items[index].name == item.name or result.items[index].name == cut(item.name, limit)
+  }
+
+  claim every index, item in listed.items {
+    result.items[index].name == cut(item.name, limit) or any other in 0..listed.items.size {
+      other != index
+        and can_read_as(listed.items[other].name, limit, reading_of(cut(item.name, limit)))
+    }
+  }
+
+  // Two names are never drawn as one.
+  claim if listed.items.all_distinct(item => key_of(item.name)) {
+    result.items.all_distinct(item => key_of(item.name))
+  }
+
   owners = owners_of_readings(listed.items, limit)
   var items = List<Item>()
   for index, item in listed.items {
+    invariant every earlier, drawn in items {
+      drawn.name == listed.items[earlier].name or owners[reading_of(drawn.name)] == earlier
+    }
+
     short = cut(item.name, limit)
     name = if owners[reading_of(short)] == index { short } else { item.name }
     items.push(Item { name, groups: item.groups })
@@ -20,21 +50,56 @@ pub fn apply(take listed: Catalog, limit: Limit) -> Catalog {
 
 // Says which item's name, whole or cut, has each reading. It's none if several items' names do.
 fn owners_of_readings(items: [Item], limit: Limit) -> Map<Text, Size?> {
-  var owners = Map<Text, Size?>()
-  for index, item in items {
-    for name in [item.name, cut(item.name, limit)] {
-      edit owner = owners.get_or_insert(reading_of(name), index)
-      if owner != index { owner = none }
+  claim every index, item in items {
+    is_held(result, reading_of(item.name), index)
+      and is_held(result, reading_of(cut(item.name, limit)), index)
+  }
+
+  claim every reading, owner in result {
+    every index in 0..items.size {
+      owner == index or any other in 0..items.size {
+        other != index and can_read_as(items[other].name, limit, reading)
+      }
     }
   }
 
+  var owners = Map<Text, Size?>()
+  for index, item in items {
+    invariant every earlier in 0..index {
+      is_held(owners, reading_of(items[earlier].name), earlier)
+        and is_held(owners, reading_of(cut(items[earlier].name, limit)), earlier)
+    }
+
+    add_owner(edit owners, reading_of(item.name), index)
+    add_owner(edit owners, reading_of(cut(item.name, limit)), index)
+  }
+
   owners
+}
+
+fn add_owner(edit owners: Map<Text, Size?>, reading: Text, index: Size) {
+  edit owner = owners.get_or_insert(reading, index)
+  if owner != index { owner = none }
+}
+
+spec fn is_held(owners: Map<Text, Size?>, reading: Text, index: Int) -> Bool {
+  owners.has(reading) and (owners[reading] is none or owners[reading] == index)
+}
+
+spec fn can_read_as(name: Str, limit: Limit, reading: Text) -> Bool {
+  reading_of(name) == reading or reading_of(cut(name, limit)) == reading
 }
 
 // A non-joiner, which is common inside Persian words, shows nothing once the next letter is gone.
 fn reading_of(name: Str) -> Text { key_of(name).replace("\u{200c}…", "…") }
 
 fn cut(name: Str, limit: Limit) -> Text {
+  // What's kept of a long name is a number of whole characters.
+  claim if unicode.grapheme_count(name) > limit {
+    result == unicode.first_graphemes(name, limit - 1) + "…"
+      or result == unicode.first_graphemes(name, limit - 2) + "…"
+  }
+
   if unicode.grapheme_count(name) <= limit { return name }
 
   // Tidying leaves no two spaces in a row. One that's only part of a character has to stay.
