@@ -127,8 +127,8 @@ Proved, for runs that finish:
   go through the same proved steps, but handing them over is only tested.
 - Shortening changes nothing but items' names, and never makes two different names the same. A name of
   N characters or fewer stays whole. A longer one is cut after N − 1 or N − 2 whole characters, unless
-  it would then read like another. Where a character ends, and that the shorter cut is made just to
-  drop a space, are only tested.
+  it would then read like another. Where a character ends, which names read alike, and that the shorter
+  cut is made just to drop a space, are only tested.
 - Each item is in exactly one cluster, which has exactly the item's groups, and has one card in that
   cluster's block.
 - Every cluster is in exactly one cell of the grid, however the search moves them.
@@ -162,7 +162,8 @@ Only tested:
 - That a sheet, a choice and a list with the same groups and items give the same picture, and which
   sheets and choices are refused. Generated sheets are compared with a plain model and with their lists,
   and the pictures of one with 20,000 rows are compared byte for byte.
-- That a shortened name gives the same picture as if it had been typed that way.
+- That a shortened name gives the same picture as if it had been typed that way. The pictures of 20,000
+  names, half of which have to stay whole, are compared byte for byte.
 - Reading the input, including the rule on indented colons, refusing an output that would overwrite
   it, and that a failed or killed run leaves an existing `-o` picture as it was.
 
