@@ -115,46 +115,54 @@ and a group may be split that a higher `--effort` would join.
 
 ## What's proved, and what's tested
 
-Proved, for runs that finish:
+The proofs cover some steps between reading the input and drawing it. None is about the SVG or about
+positions in pixels, so the finished picture is only tested. So is reading the input and the options,
+apart from what's listed here.
+
+Proved of names and choices, for runs that finish:
 - No two items that were read have the same name, and no two groups do.
-- A name with no invisible characters is compared whole, once its spaces and its Unicode spelling have
-  been tidied. That tidying, and the comparison of other names, are only tested.
-- Once a row of a sheet has been split into cells, each yes or value gives its column's group exactly
-  one item, and the row gives that group no other. Telling which cells those are, spelling the items,
+- Every character counts when names are compared, if they have no invisible characters. Their spaces
+  and Unicode spelling are tidied first.
+- In a row of a sheet, each yes or value gives its group exactly one item, and the row gives that group
+  no other. Finding the cells and their groups, telling a yes from a no or a value, spelling the items,
   and putting the rows together are only tested.
 - If `--only` is accepted for a list, exactly the groups that it names are kept, in the input's order.
-  Each keeps exactly its items, in their order, and no other item is kept. A sheet's columns and rows
-  go through the same proved steps, but handing them over is only tested.
-- Shortening changes nothing but items' names, and never makes two different names the same. A name of
-  N characters or fewer stays whole. A longer one is cut after N − 1 or N − 2 whole characters, unless
-  it would then read like another. Where a character ends, which names read alike, and that the shorter
-  cut is made just to drop a space, are only tested.
-- Each item is in exactly one cluster, which has exactly the item's groups, and has one card in that
-  cluster's block.
-- Every cluster is in exactly one cell of the grid, however the search moves them.
-- On the grid, a cluster's cell is in the regions of exactly its groups, a contained group has no cell
-  that its container lacks, and two groups have a cell in common only if they have an item in common.
-  This rests on a check, made each time that a region takes a cell, that the cell is open to it.
-- Where two outlines follow the same side of the same cells, they get different lanes, with a gap
-  between them. If one group contains the other, the container gets the outer lane.
+  Each keeps exactly its items, in their order, and no other item is kept. A sheet uses the same proved
+  steps, but that it uses them correctly is only tested.
+- `--shorten N` changes nothing but items' names, and leaves those of N characters or fewer whole. A
+  longer name is cut after N − 1 or N − 2 whole characters, unless it would then match another item's
+  name, whole or cut. Where a character ends, and that the shorter cut is only made to drop a space,
+  are only tested.
+- Names that were different before shortening are still different after it.
 
-Apart from a sheet's rows, the proofs start from the items as they were read. They stop at the grid's
-cells and lanes. None is about positions in pixels, or about the SVG. Nor do they say that every patch
-gets an outline, or that an outline follows its region.
+In these, "same", "different" and "match" mean as the program compares names. Its tidying, and which
+invisible characters it ignores, are only tested. Two names that it tells apart can still look alike:
+`⭐ Priority…` with and without the emoji selector U+FE0F are different names.
+
+Proved of the arrangement, for runs that finish:
+- Each item has one card, in one cluster, and that cluster has exactly the item's groups.
+- Every cluster is in exactly one cell of the grid, however the search moves them.
+- A group's region, which is the cells that it has grown into, holds its own clusters and no others.
+  It lies within the region of any group that contains it, and shares cells only with groups that it
+  shares an item with. This rests on the first of the checks below.
+- Outlines that follow the same side of the same cells each get a lane of their own. If one group
+  contains the other, the container gets the outer lane. That the lanes are far enough apart to see is
+  only tested.
 
 Checked on every run, where a failure would stop the program with exit code 101 and no picture:
-- No traced outline is the edge of a hole.
-- A corridor that was found can be added to its region.
+- A region only takes a cell that those rules allow it.
+- No outline goes around a hole in its region.
+- A corridor that was found to join two patches can be added to their region.
 
 Only tested:
-- That those two checks never fail, and that a group is only split where the placement and the other
+- That those three checks never fail, and that a group is only split where the placement and the other
   regions leave it no way through. The regions are compared with a plain flood fill, for every
   placement of two groups on a few tiny grids, and for tangles of up to 1,000 clusters.
-- Tracing, breaking names into lines, and all the way from cells and lanes to the SVG. The tests read
-  finished SVGs back, for generated groups of up to 30 items in shuffled placements, and measure them
-  against rules 1 to 6 in NOTES.md. That covers where each name's letters are, the title, the colors,
-  and what's painted over what. In pictures of 500 items, they only check that each is shown once,
-  inside exactly its own outlines.
+- That every patch gets an outline that follows its border, how names break into lines, and the rest
+  of the way to the SVG. The tests read finished SVGs back, for generated groups of up to 30 items in
+  shuffled placements, and measure them against rules 1 to 6 in NOTES.md. That covers where each name's
+  letters are, the title, the colors, and what's painted over what. In pictures of 500 items, they only
+  check that each is shown once, inside exactly its own outlines.
 - Which names are marked as right to left in the SVG. Putting their words in order is left to the
   viewer.
 - That names which differ in a visible character stay apart. Every visible character in Unicode is
