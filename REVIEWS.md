@@ -72,3 +72,60 @@ Other:
   the private-use character U+10FEE9.
 - **`cat plans.txt | tmp/main -o plans.txt` replaces the list with its picture.** The program can't see
   where a pipe comes from, but README.md only warns of `> FILE`.
+
+## 2027-01-07, at 365290b
+
+A second review of the same code, which looked where the first didn't.
+
+### What was tried
+- Outlines, measured along their curves against rules 1 to 6: all 218 ways in which three groups can
+  overlap, none of which was split, and 400 pictures with one-letter, very wide and many-line names, at
+  efforts 0 and 1.
+- Text: 1.1 million code points, each in a name that was read back from the SVG. In Chromium, wrapped
+  names of mixed direction were looked at, and 43 names in many scripts were measured against their cards.
+- Input: 1,000 lists with quotes, indents, comments, mixed line ends and `--only`, against a separate
+  model. 3,000 runs on the examples, most of them damaged or cut short, gave no panic and no broken SVG.
+- Files and options: FIFOs, sockets, a terminal, closed and non-blocking streams, deleted files, dangling
+  links, odd file names, eight runs saving to one file, and odd numbers and dashes in options. One, two
+  and four cores gave the same picture.
+- Sizes: a million blank rows, 16,384 columns, 1,000 groups over 30 items, and 2,940 memberships, which
+  took 27 seconds, as README.md says. The slowest at the default effort was 100 groups over 1,000 items,
+  at 31 seconds.
+
+### Bugs
+No new one was found. The two above are still there.
+
+### For the owner to decide
+Each of these follows the written rules, or has none. All but the last exit with 0 and no message. Those
+that are likeliest to hurt come first.
+
+- **`--shorten` can cut off a whole value, so that a plan seems to have what it lacks.** At 15, the row
+  `Single sign-on,Not included,yes` draws `Single sign-on…` in Free. `Add-on` does the same. The rule on
+  names that become alike doesn't help, since Pro's `Single sign-on` has no `…`.
+- **A stray quotation mark in a sheet can swallow rows.** A ditto mark opens a quoted cell, and the next
+  one closes it. This draws only Boards, and loses SSO and Chat, though Notes isn't even chosen:
+
+      printf 'Feature,Free,Pro,Notes\nBoards,yes,yes,"\nSSO,yes,yes,\nChat,no,yes,"\n' |
+        tmp/main --sheet --only Free --only Pro
+
+  It's valid CSV, so it takes a sheet that was typed or pasted without quoting.
+- **A column before the names is drawn in their place.** With the heading `ID,Feature,Free,Pro` and
+  `--only Free --only Pro`, the cards read `1` and `2`, and no feature is named.
+- **Arabic and Chinese commas don't separate items.** `مجاني: لوحات، تعليقات` gives one item, and so does
+  `Free: 看板，评论`. Plans that share features are then drawn as sharing none. README.md describes Arabic
+  names, but doesn't say that their lists need the ASCII comma.
+- **A full-width colon gets past the check for a stray indent.** After `Free: Boards`, an indented
+  `Pro：Boards, SSO` loses Pro, and draws SSO in Free.
+- **A colon in a group's name can merge two plans.** `Pro (was: Team): Boards` and `Pro (was: Plus): SSO`
+  give one group, `Pro (was`. README.md does ask for quotation marks here.
+- **Typographic punctuation makes other names.** `Don’t track` and `Don't track` are two items, as is
+  `Sign-on` with and without a non-breaking hyphen. `“Import, export”` is split at its comma.
+- **Some marks that a user adds miss their capitals.** With `--no hayır`, a Turkish `HAYIR` is a value,
+  and goes inside the plan. So does a Greek `ΟΧΙ` with `--no όχι`. Unticked `☐` and `#N/A` are values too.
+- **A group can be split well below README.md's "about fifty memberships".** Take six plans and six
+  areas, with one item for each pair. A plain table would split nothing, but one group is split with
+  seeds 1 to 3, and at effort 100. Effort 1000 joins it, in 76 seconds.
+- **Pasted "bold" letters leave their card,** within README.md's limit on widths. In Chromium,
+  `𝐖𝐌𝐖𝐌 𝐦𝐦𝐦𝐦𝐦𝐦𝐦𝐦` sticks out by 20 pixels. Six of the emoji 🖥 without U+FE0F just reach the edge.
+- **Two kinds of `-o` that can't be written exit with 2, and not 3:** a link to itself, and a name of 300
+  letters. A missing folder gives 3.
