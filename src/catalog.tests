@@ -84,6 +84,56 @@ test "comments, blank lines, CR LF and a byte-order mark are ignored" {
   expect summary("\u{feff}# plans\r\nX: C#\r\n\r\n  # more\r\n  b\r\n") == ["C#<X>", "b<X>"]
 }
 
+// `before` and `after` go around an item that's on no other line.
+table Kind      | before: Str       | after: Str {
+  group         | "X: "             | ""
+  other_group   | "\u{feff}Y:"      | ", shared"
+  quoted_group  | `"#Z": `          | ""
+  ungrouped     | ": "              | ""
+  indented      | "  "              | ""
+  tabbed        | "\u{200b}\t"      | ", shared"
+  plain_comment | "# "              | ""
+  colon_comment | "\u{200b}#"       | ":"
+  indented_note | "\u{a0}# Later: " | ""
+}
+
+fn lines_of(kinds: [Kind]) -> List<Text> {
+  ["W: first"] + List.filled_by(kinds.size, at => "{kinds[at].before}{at}{kinds[at].after}")
+}
+
+fn memberships(listed: Catalog) -> Set<Text> {
+  Set.of(listed.items.flat_map(item => item.groups.map(id => "{item.name} in {listed.groups[id]}")))
+}
+
+test "putting # at the start of any line never gives a group an item" (kinds: List<Kind>) {
+  lines = lines_of(kinds.filter(kind => kind != :colon_comment))
+  before = memberships(parse(lines.join("\n")))
+  for at, line in lines {
+    var edited = copy lines
+    edited[at] = "#{line}"
+    after = parse(edited.join("\n")) catch _ { continue }
+    expect before.has_all(memberships(after))
+  }
+}
+
+test "only items that would go on with a comment's colon are refused" (kinds: List<Kind>) {
+  var input = "W: first", heading = Kind.group
+  for at, kind in kinds {
+    input.add("\n{lines_of(kinds)[at + 1]}")
+    if kind is :group | :other_group | :quoted_group | :ungrouped | :colon_comment {
+      heading = kind
+    }
+
+    if kind is :indented | :tabbed and heading == :colon_comment {
+      expect parse(input) fails InputError { line: some(number), .. } and number == at + 2
+      return
+    }
+
+    is_skipped = kind is :plain_comment | :colon_comment | :indented_note
+    expect parse(input).items.any(item => key_of(item.name) == "{at}") == not is_skipped
+  }
+}
+
 test "a file with CR alone between its lines has all of its groups" {
   expect summary("Free: Boards\rPro: Boards, Timeline\r") == ["Boards<Free Pro>", "Timeline<Pro>"]
 }
