@@ -25,6 +25,7 @@
 12. Without `--shorten`, no name is shortened. With `--shorten N`, only an item's name of more than N
     characters is.
 13. A name is never cut in the middle of a character (a grapheme cluster).
+14. Putting `#` at the start of a group's line never gives another group an item.
 
 ## Other rules
 - An outline has no holes. A group that surrounds an outsider leaves an opening.

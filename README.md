@@ -39,6 +39,10 @@ a group that has a colon, or a name that would start a line with `#`. Inside the
 On an indented line, an item that has a colon needs them too, so that a stray space before
 `Pro: Boards` is reported as a mistake. Elsewhere it doesn't, as in `Free: Support: email`.
 
+To comment out a group, put `#` before its indented lines too. After an unindented comment that has a
+colon, an indented line of items is refused, until the next line that starts a group or starts with a
+colon. If the comment is only a note, indent it.
+
 A name's first letter sets its direction, for items, groups and the title. If that letter is of the
 Hebrew or Arabic script, all of the name's lines are set right to left. Digits, punctuation and emoji
 before it don't count. A name with no letter stays left to right, and so does a Hebrew or Arabic name
@@ -172,8 +176,9 @@ Only tested:
   and the pictures of one with 20,000 rows are compared byte for byte.
 - That a shortened name gives the same picture as if it had been typed that way. The pictures of 20,000
   names, half of which have to stay whole, are compared byte for byte.
-- Reading the input, including the rule on indented colons, refusing an output that would overwrite
-  it, and that a failed or killed run leaves an existing `-o` picture as it was.
+- Reading the input, including the rules on indented colons and commented-out groups, refusing an
+  output that would overwrite it, and that a failed or killed run leaves an existing `-o` picture as
+  it was.
 
 Neither: that the arrangement is the best one, and that a name fits its card in every font and script.
 Widths are estimates, and are only tested for emoji, and for Arial's symbols and its Latin, Greek and

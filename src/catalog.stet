@@ -20,6 +20,7 @@ pub table Problem | message: Str {
   missing_colon   | "expected a group's name and a colon, as in Free: Boards, Comments"
   no_group_above  | "an indented line lists more items for the group above, but there's none"
   indented_colon  | "an indented item has a colon: remove the indent, or put the item in quotation marks"
+  under_comment   | "this indented line follows a comment that has a colon: comment it out too, or else indent the comment"
   unclosed_quote  | "a quotation mark is never closed"
   after_quote     | "there's more text after a closing quotation mark"
   blank_name      | "a name is blank"
@@ -123,8 +124,9 @@ fn is_unprintable(c: Char) -> Bool {
 data Group { name: Text, id: Size, first_line: Int }
 data Member { name: Text, groups: BitSet = BitSet.new() }
 
-// Where the items that are being listed belong.
-type Heading = in_group(Size) | ungrouped
+// Where the items that are being listed belong. An unindented comment that has a colon may be a
+// group's line that was commented out.
+type Heading = in_group(Size) | ungrouped | commented_out
 
 type Reader {
   groups: Map<Text, Group> = Map(),
@@ -138,13 +140,18 @@ type Reader {
 fn Reader.read_line(edit self, bytes: [u8], line_number: Int) {
   line = bytes.utf8() else fail Problem.not_utf8
   (margin, content) = unicode.split_prefix_where(line, is_invisible)
-  if content.is_empty() or content.starts_with("#") { return }
+  is_indented = margin.chars.any(c => c.is_space())
+  if content.is_empty() { return }
+  if content.starts_with("#") {
+    if not is_indented and content.has(':') { @heading = :commented_out }
+    return
+  }
 
   // Any line may have a byte-order mark, if several files were joined.
   var scanner = scan.new(unicode.trim(line.trim_prefix("\u{feff}")))
-  is_indented = margin.chars.any(c => c.is_space())
   if not is_indented { @heading = @read_heading(edit scanner, line_number) }
   heading = @heading else fail Problem.no_group_above
+  if heading is :commented_out { fail Problem.under_comment }
 
   while not scanner.is_at_end() {
     name = read_name(edit scanner, ',', is_indented)
