@@ -473,3 +473,15 @@ test "other comments are skipped, in exactly this picture" with scenarios {
     expect run_command("", input: input) == CommandResult { stdout: picture }
   })
 }
+
+test "a bad byte in a column that isn't chosen doesn't change the picture" with scenarios {
+  start = "Feature,Free,Notes\nCaf\u{fffd},yes,caf"
+  with_tool(() => {
+    picture = run_command("--sheet --only Free", input: start + "e\n").stdout
+    expect picture.contains(">Caf\u{fffd}<")
+
+    write_file("in", concat([start, [0xe9], "\n"]))
+    expect run_command("in --sheet --only Free") == CommandResult { stdout: picture }
+    expect run_command("in --sheet") == failure(1, "row 2: this isn't UTF-8 text")
+  })
+}
