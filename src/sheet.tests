@@ -71,6 +71,40 @@ test "nor can the name of a row that isn't drawn" {
   expect read("F,A,B\na,,\na,y,\na,no,y\n,no,y\n\u{1b},,", ["A"]) == catalog.parse("A: a")
 }
 
+// Side by side, the parts of U+FFFD can make a whole one.
+const fragments: List<List<u8>> = [
+  ['q'],
+  [0xc3, 0xa9],
+  [0xef, 0xbf, 0xbd],
+  [0xf0, 0x9f, 0x9a, 0x80],
+  [0xe9],
+  [0xef],
+  [0xbf, 0xbd],
+  [0xf0, 0x9f],
+  [0xed, 0xa0, 0x80],
+]
+
+test "each cell's bytes are judged alone, and only if it's used" {
+  name = each(fragments) + each(fragments)
+  for other in fragments {
+    inputs = [
+      concat([other, ",A,", other, "\n", name, ",y,", other]),
+      concat(["F,", other, ",A\na,", other, ",", name, "\n", other, ",y,n"]),
+    ]
+    for index, input in inputs {
+      // The file's very first bytes are checked, to refuse UTF-16.
+      if input.decode_char(0) is none {
+        expect refusal(input, ["A"]) == "row 1: this isn't UTF-8 text"
+      } else if name.utf8() is some(text) {
+        expect parse(input, Marks.of([], []), ["A"])
+          == catalog.parse(if index == 0 { "A: {text}" } else { "A: a: {text}" })
+      } else {
+        expect refusal(input, ["A"]) == "row 2: this isn't UTF-8 text"
+      }
+    }
+  }
+}
+
 test "what's chosen is still checked, and every row has to split" {
   expect refusal("F,A,B,A\na,y,y,y", ["A"]) == `row 1: two groups are named "A"`
   expect refusal("F,A,B\na,n,y", ["A"]) == `row 1: the group "A" has no items`
