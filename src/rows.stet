@@ -14,7 +14,7 @@ pub fn split(input: [u8]) -> List<Row> {
   text = decode(input)
 
   // UTF-16 starts like this, and would split in the wrong places.
-  if text.starts_with(undecoded) { fail Mistake { row: 1, reason: Problem.not_utf8.message } }
+  if text.starts_with("{undecoded}") { fail Mistake { row: 1, reason: Problem.not_utf8.message } }
 
   var scanner = scan.new(text), separator: Char? = none, rows = List<Row>(), number = 0
   while not scanner.is_at_end() {
@@ -38,17 +38,27 @@ pub fn split(input: [u8]) -> List<Row> {
 
 // This stands for bytes that aren't UTF-8, which do no harm in a cell that isn't used. It's not a
 // character, and no name may hold it.
-const undecoded = "\u{ffff}"
+const undecoded: Char = '\u{ffff}'
 
+// `utf8_lossy` won't do, since its U+FFFD can't be told from one that was in the input.
 fn decode(input: [u8]) -> Text {
   bytes = catalog.with_line_feeds(input)
-  if bytes.utf8() is some(text) { text } else { bytes.utf8_lossy().replace("\u{fffd}", undecoded) }
+  if bytes.utf8() is some(valid) { return valid }
+
+  var text = "", at = 0
+  while at < bytes.size {
+    (c, size) = bytes.decode_char(at) else (undecoded, 1)
+    text.push_char(c)
+    at += size
+  }
+
+  text
 }
 
 // Returns a cell's text as it's drawn, if it's a valid name.
 pub fn Row.name_at(self, column: Size) -> Text {
   cell = @cells[column]
-  if cell.contains(undecoded) {
+  if cell.chars.has(undecoded) {
     fail Mistake { row: @number, reason: Problem.not_utf8.message }
   }
 
