@@ -250,8 +250,33 @@ test "beyond ASCII, only the invisible characters that change a name's shape mak
 
   england = "🏴\u{e0067}\u{e0062}\u{e0065}\u{e006e}\u{e0067}\u{e007f}"
   wales = "🏴\u{e0067}\u{e0062}\u{e0077}\u{e006c}\u{e0073}\u{e007f}"
-  names: List<Text> = [england, wales, "👩\u{200d}💻", "👩💻", "❤\u{fe0f}", "❤", "ه\u{200c}ا", "ها"]
+  names: List<Text> = [england, wales, "👩\u{200d}💻", "👩💻", "∩\u{fe00}", "∩", "ه\u{200c}ا", "ها"]
   expect parse("X: " + names.join(", ")).items.map(item => item.name) == names
+}
+
+test "the text and emoji selectors, anywhere in any name, make no other item or group" {
+  name = each(
+    "⭐ Chat",
+    "❤\u{200d}🔥 1\u{20e3}",
+    "🇫🇷👍🏽",
+    "q\u{323}\u{301} ه\u{200c}ا",
+    "葛\u{e0100}∩\u{fe00}",
+  )
+  selectors = each("\u{fe0e}", "\u{fe0f}", "\u{fe0f}\u{fe0e}")
+  for at in 0..=name.size {
+    other = "{name.slice(0, at) else continue}{selectors}{name[at..]}"
+    expect summary("{name}: {name}\n{other}: {other}") == ["{name}<{name}>"]
+    expect summary("{other}: {other}\n{name}: {name}") == ["{other}<{other}>"]
+  }
+}
+
+test "every other variation selector makes another name" {
+  for (first, last) in [(0x180b, 0x180d), (0xfe00, 0xfe0d), (0xe0100, 0xe01ef)] {
+    for code in first..=last {
+      selector = Char.of(u32(code)) else panic("it's a character")
+      expect parse("X: 葛, 葛{selector}").items.size == 2
+    }
+  }
 }
 
 test "a name is drawn as it was first spelled, with any marks that set its direction" {

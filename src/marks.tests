@@ -17,6 +17,19 @@ test "the usual marks are known in any case, with spaces, invisible characters o
   }
 }
 
+// The last word's case only folds rightly once its accents are in order.
+test "the text and emoji selectors, anywhere in a cell or a given word, don't change the mark" {
+  word = each("✔", "✅", "❌", "×", "–", "n/a", "☑", "❤\u{200d}🔥", "α\u{345}\u{301}")
+  selector = each("\u{fe0e}", "\u{fe0f}")
+  usual = Marks.of([], [])
+  for at in 0..=word.size {
+    other = "{word.slice(0, at) else continue}{selector}{word[at..]}"
+    expect usual.meaning(other) == usual.meaning(word)
+    expect Marks.of([word], []).meaning(other) == :yes
+    expect Marks.of([], [other]).meaning(word) == :no
+  }
+}
+
 test "a cell that shows nothing is a no" {
   expect Marks.of(["x"], []).meaning(each("", " \n", "\u{200b}", "\u{fe0f}")) == :no
 }

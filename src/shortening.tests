@@ -89,6 +89,8 @@ test "short forms that differ only in what can't be seen are alike" {
   names = each<List<Text>>(
     ["Plan\u{200b}ning", "Plan B or C"],
     ["Plans\u{200d} A", "Plans B"],
+    ["⭐ Priority", "⭐\u{fe0f} Prices"],
+    ["⭐\u{fe0e} Priority", "⭐ Pri…"],
     ["برنام\u{200c}ها و", "برنامک ها"],
   )
   expect drawn_names("X: " + names.join(", "), 6) == names
