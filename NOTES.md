@@ -35,7 +35,8 @@
   spellings are one name. A name can't be blank or hold a control character. One that has only
   invisible characters, such as a zero-width space, is blank.
 - Names that differ only in invisible characters are one name, drawn as it was first spelled. A joiner,
-  variation selector or tag does count after a character beyond ASCII, whose shape it may change.
+  variation selector or tag does count after a character beyond ASCII, whose shape it may change. But
+  the text and emoji selectors, U+FE0E and U+FE0F, never count, in a name or a sheet's mark.
 - A line ends at LF, CR LF, CR or any other of Unicode's line breaks (VT, FF, NEL, LS and PS).
 - A group may be named on several lines, an item that's listed twice counts once, and a line may end
   with a comma. An input with no items is refused.

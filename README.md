@@ -69,9 +69,9 @@ breaks, which count as spaces, and there are no comments or indents.
 | `x` `×` | Yes in some sheets and no in others, so it's refused until you say which, as with `--yes x`. |
 | anything else | A value. The group gets an item such as `Storage: 10 GB`, which it shares with the groups that have the same value. |
 
-`--yes` and `--no` override this table. Marks are compared as names are, but ignoring case and the
-emoji selector U+FE0F. Join a word that starts with a dash to its option, as in `--no=--`. Even `0`
-and `1` are values, so to draw a sheet of ones and zeros, write:
+`--yes` and `--no` override this table. Marks are compared as names are, but ignoring case. Join a
+word that starts with a dash to its option, as in `--no=--`. Even `0` and `1` are values, so to draw a
+sheet of ones and zeros, write:
 
     tmp/main --sheet --yes 1 --no 0 matrix.csv -o matrix.svg
 
@@ -140,8 +140,8 @@ Proved of names and choices, for runs that finish:
 - Names that were different before shortening are still different after it.
 
 In these, "same", "different" and "match" mean as the program compares names. Its tidying, and which
-invisible characters it ignores, are only tested. Two names that it tells apart can still look alike:
-`⭐ Priority…` with and without the emoji selector U+FE0F are different names.
+invisible characters it ignores, are only tested. Two names that it tells apart can still look alike,
+such as a Latin `A` and a Greek `Α`.
 
 Proved of the arrangement, for runs that finish:
 - Each item has one card, in one cluster, and that cluster has exactly the item's groups.

@@ -107,8 +107,9 @@ fn look_of(name: Str) -> Text {
 }
 
 // Joiners, variation selectors and tags are invisible, but change the letter or emoji before them.
+// U+FE0E and U+FE0F are left out, since they only ask for a symbol in text style or in emoji style.
 fn changes_shape(c: Char) -> Bool {
-  c is '\u{180b}'..='\u{180f}' | '\u{200c}' | '\u{200d}' | '\u{fe00}'..='\u{fe0f}'
+  c is '\u{180b}'..='\u{180f}' | '\u{200c}' | '\u{200d}' | '\u{fe00}'..='\u{fe0d}'
     | '\u{e0020}'..='\u{e007f}' | '\u{e0100}'..='\u{e01ef}'
 }
 

@@ -40,7 +40,9 @@ fn key_of_word(word: Str, option: Str) -> Text {
   key_of(word)
 }
 
-// Case folding only treats equivalent spellings alike once they're decomposed.
+// Case folding only treats equivalent spellings alike once they're decomposed, and a selector
+// between two accents would keep them from being put in order.
 fn key_of(mark: Str) -> Text {
-  catalog.key_of(unicode.fold_full(unicode.nfd(mark.replace("\u{fe0f}", ""))))
+  plain = mark.replace("\u{fe0e}", "").replace("\u{fe0f}", "")
+  catalog.key_of(unicode.fold_full(unicode.nfd(plain)))
 }
