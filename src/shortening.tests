@@ -17,41 +17,70 @@ test "a space before the ellipsis is dropped, unless it's part of a character" {
   expect cut("a\u{600} bc", 3) == "a\u{600} …"
 }
 
-test "an invisible character counts if it's a grapheme cluster of its own" {
-  expect cut("Boards\u{200b}", 6) == "Board…"
-  expect cut("Boards\u{200d}", 6) == "Boards\u{200d}"
+test "no invisible character counts, whether it's a grapheme cluster or part of one" {
+  for code in unicode.property_ranges("Default_Ignorable_Code_Point")
+      else panic("it's a property") {
+    mark = Char.of(u32(code)) else panic("it's a character")
+    for at in 0..=10 {
+      name = "{"Audit logs"[..at]}{mark}{"Audit logs"[at..]}"
+      expect cut(name, 10) == name
+      expect [2, 7, 8].map(limit => key_of(cut(name, limit))) == ["A…", "Audit…", "Audit l…"]
+    }
+  }
 }
 
-// Each is one character, and joins none of the others.
-table Sample | text: Str {
-  letter     | "a"
-  word       | "b"
-  ellipsis   | "…"
-  accented   | "q\u{323}\u{301}"
-  flag       | "🇫🇷"
-  tag_flag   | "🏴\u{e0067}\u{e0062}\u{e0077}\u{e006c}\u{e0073}\u{e007f}"
-  family     | "👨\u{200d}👩\u{200d}👧"
-  skin_tone  | "👍🏽"
-  keycap     | "1\u{fe0f}\u{20e3}"
-  conjunct   | "क्षि"
-  old_hangul | "\u{1112}\u{119e}\u{11ab}"
+test "a space that an invisible character hid from tidying doesn't count" {
+  expect cut("\u{200b} Boards", 2) == "\u{200b} B…"
+  expect cut("Boards \u{200b}", 6) == "Boards \u{200b}"
+  expect cut("Audit \u{200b} logs", 10) == "Audit \u{200b} logs"
+  expect cut("Audit \u{200b} logs", 8) == "Audit \u{200b} l…"
+  expect cut("Audit \u{200b} logs", 7) == "Audit…"
 }
 
-// Returns a tidy name's characters. A space goes before each `word` but the first.
+// Each is one grapheme cluster, and joins none of the others.
+table Sample  | text: Str {
+  letter      | "a"
+  word        | "b"
+  ellipsis    | "…"
+  accented    | "q\u{323}\u{301}"
+  flag        | "🇫🇷"
+  tag_flag    | "🏴\u{e0067}\u{e0062}\u{e0077}\u{e006c}\u{e0073}\u{e007f}"
+  family      | "👨\u{200d}👩\u{200d}👧"
+  skin_tone   | "👍🏽"
+  keycap      | "1\u{fe0f}\u{20e3}"
+  conjunct    | "क्षि"
+  old_hangul  | "\u{1112}\u{119e}\u{11ab}"
+  zero_width  | "\u{200b}"
+  soft_hyphen | "\u{ad}"
+  direction   | "\u{200f}"
+}
+
+const unseen: List<Text> = ["\u{200b}", "\u{ad}", "\u{200f}"]
+
+// Returns a tidy name's characters. A space goes before each `word`, unless it's the first thing
+// seen.
 fn characters_of(samples: [Sample]) -> List<Text> {
   var characters = List<Text>()
   for sample in samples {
-    if sample == :word and not characters.is_empty() { characters.push(" ") }
+    if sample == :word and plain_length(characters) > 0 { characters.push(" ") }
     characters.push(sample.text)
   }
 
   characters
 }
 
-// This is written from the ticket's words, and doesn't have to find where characters end.
+fn plain_length(characters: [Text]) -> Int { characters.count(one => not unseen.has(one)) }
+
+// This is written from the tickets' words, and doesn't have to find where characters end.
 fn plain_cut(characters: [Text], limit: Int) -> Text {
-  if characters.size <= limit { return characters.join("") }
-  characters[..limit - 1].join("").trim_end() + "…"
+  if plain_length(characters) <= limit { return characters.join("") }
+  var kept = copy characters
+  while kept.last() is some(last)
+      and (plain_length(kept) >= limit or last == " " or unseen.has(last)) {
+    kept.truncate(kept.size - 1)
+  }
+
+  kept.join("") + "…"
 }
 
 test "a name is cut between its characters, at every limit" (samples: List<Sample>) {
@@ -82,12 +111,13 @@ test "a name stays whole if another was typed as its short form, before or after
   expect drawn_names("X: Auto…, Automations", 5) == ["Auto…", "Automations"]
   expect drawn_names("X: Automations, Auto…", 5) == ["Automations", "Auto…"]
   expect drawn_names("X: Automations, Auto", 5) == ["Auto…", "Auto"]
-  expect drawn_names("X: Auto…\u{200b}", 5) == ["Auto…"]
+  expect drawn_names("X: Auto…\u{200b}", 5) == ["Auto…\u{200b}"]
+  expect drawn_names("X: Auto…\u{200b}, Automations", 5) == ["Auto…\u{200b}", "Automations"]
 }
 
 test "short forms that differ only in what can't be seen are alike" {
   names = each<List<Text>>(
-    ["Plan\u{200b}ning", "Plan B or C"],
+    ["Plan\u{200b}ning", "Planned"],
     ["Plans\u{200d} A", "Plans B"],
     ["⭐ Priority", "⭐\u{fe0f} Prices"],
     ["⭐\u{fe0e} Priority", "⭐ Pri…"],
