@@ -4,9 +4,6 @@
 - What should `--shorten` do with names that it would make alike? At 12, the ticket draws both
   `Storage: 10 GB` and `Storage: 10 TB` as `Storage: 10…`, which breaks rule 8. For now the rule wins:
   those names are drawn whole, with no message, and the others are shortened.
-- Should `--shorten` count an invisible character that's a grapheme cluster of its own, such as a
-  zero-width space or a direction mark? For now it does, though a reader doesn't see it. So `Boards`
-  with a zero-width space after it has seven characters.
 
 ## Rules that must always hold
 1. Every item appears exactly once, by name. With `--only`, that's every item of the chosen groups,
@@ -43,6 +40,8 @@
 - Items with the same memberships keep the order of the input. Long names wrap at spaces.
 - A name isn't shortened if it would then read like another drawn item's name, whole or shortened.
   They're compared as names are, except that a zero-width non-joiner before `…` doesn't count.
+- For `--shorten`, spaces with only invisible characters between them count as one, and a space at a
+  name's start or end, behind an invisible character, doesn't count.
 - In finding a name's first letter, invisible characters don't count, even direction marks, and nor
   does the emoji ℹ. The stroke that stretches an Arabic word (tatweel) counts as an Arabic letter. A
   name in any other right-to-left script, such as Syriac or Thaana, is set left to right.

@@ -97,8 +97,9 @@ space at their end, and then `…`. At 20, `Data residency in the European Union
 `Data residency in t…`, and is measured, wrapped and given its direction as if it had been typed so.
 
 A character is a Unicode grapheme cluster, so an accented letter, a flag or a family emoji counts once.
-Spaces are tidied first, and a sheet's value is part of its item's name. Groups' names, the title and
-names in messages stay whole.
+One that's wholly invisible, such as a soft hyphen, doesn't count. It stays in the part that's kept,
+but is dropped at that part's end. Spaces are tidied first, and a sheet's value is part of its item's
+name. Groups' names, the title and names in messages stay whole.
 
 A name also stays whole if it would otherwise read like another item in the picture. At 12,
 `Storage: 10 GB` and `Storage: 10 TB` would both become `Storage: 10…`, so neither is shortened. If a
@@ -135,8 +136,9 @@ Proved of names and choices, for runs that finish:
   steps, but that it uses them correctly is only tested.
 - `--shorten N` changes nothing but items' names, and leaves those of N characters or fewer whole. A
   longer name is cut after N − 1 or N − 2 whole characters, unless it would then match another item's
-  name, whole or cut. Where a character ends, and that the shorter cut is only made to drop a space,
-  are only tested.
+  name, whole or cut. Every visible character counts, and nothing else does but spaces. Where a
+  character ends, which spaces count, and that the shorter cut is only made to drop a space, are only
+  tested.
 - Names that were different before shortening are still different after it.
 
 In these, "same", "different" and "match" mean as the program compares names. Its tidying, and which

@@ -1,8 +1,8 @@
 // Shortens items' names, for `--shorten`.
 import unicode
-import ./catalog { Catalog, Item, key_of }
+import ./catalog { Catalog, Item, is_blank, key_of }
 
-// The most characters that a name may have. A character is a grapheme cluster.
+// The most characters that a name may have. A character is a grapheme cluster that can be seen.
 pub type Limit = Int where 2 <= it <= 1000
 
 // A name stays whole if it could otherwise be taken for another item's.
@@ -13,7 +13,7 @@ pub fn apply(take listed: Catalog, limit: Limit) -> Catalog {
 
   // A name that's short enough is drawn whole.
   claim every index, item in listed.items {
-    if unicode.grapheme_count(item.name) <= limit { result.items[index].name == item.name }
+    if counted(item.name).size <= limit { result.items[index].name == item.name }
   }
 
   // Every other is cut, unless it would then read like another.
@@ -95,15 +95,48 @@ fn reading_of(name: Str) -> Text { key_of(name).replace("\u{200c}…", "…") }
 
 fn cut(name: Str, limit: Limit) -> Text {
   // What's kept of a long name is a number of whole characters.
-  claim if unicode.grapheme_count(name) > limit {
-    result == unicode.first_graphemes(name, limit - 1) + "…"
-      or result == unicode.first_graphemes(name, limit - 2) + "…"
+  claim if counted(name).size > limit {
+    any last in counted(name)[..limit - 1].last_items(2) {
+      result == unicode.first_graphemes(name, last + 1) + "…"
+    }
   }
 
-  if unicode.grapheme_count(name) <= limit { return name }
+  places = counted(name)
+  if places.size <= limit { return name }
 
-  // Tidying leaves no two spaces in a row. One that's only part of a character has to stay.
-  start = unicode.first_graphemes(name, limit - 1)
-  shorter = unicode.first_graphemes(name, limit - 2)
-  (if start == shorter + " " { shorter } else { start }) + "…"
+  // Neither the first character nor two in a row are spaces.
+  is_space = is_blank(clusters_of(name)[places[limit - 2]])
+  unicode.first_graphemes(name, places[if is_space { limit - 3 } else { limit - 2 }] + 1) + "…"
 }
+
+// Returns the position of each grapheme cluster that counts as a character. Invisible ones can hide
+// spaces from tidying, so a run of spaces counts once, and not at all at either end.
+fn counted(name: Str) -> List<Size> {
+  // Each cluster that shows something counts, once and in order. Any other that counts is a space.
+  claim every at, cluster in clusters_of(name) { is_blank(cluster) or result.has(at) }
+  claim every at in result {
+    at < clusters_of(name).size and takes_room(clusters_of(name)[at])
+  }
+
+  claim every index in 1..result.size { result[index - 1] < result[index] }
+
+  clusters = clusters_of(name)
+  var places = List<Size>(), space: Size? = none
+  for at, cluster in clusters {
+    invariant every place in places { place < (space else at) and takes_room(clusters[place]) }
+    invariant if space is some(place) { place < at and takes_room(clusters[place]) }
+
+    if not is_blank(cluster) {
+      if space.take() is some(before) { places.push(before) }
+      places.push(at)
+    } else if cluster.has(' ') and not places.is_empty() {
+      space = at
+    }
+  }
+
+  places
+}
+
+spec fn takes_room(cluster: Str) -> Bool { not is_blank(cluster) or cluster.has(' ') }
+
+fn clusters_of(name: Str) -> List<Str> { unicode.graphemes(name).list() }
