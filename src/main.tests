@@ -351,19 +351,19 @@ test "groups and the title stay whole, in exactly this picture" with scenarios {
   })
 }
 
-test "a sheet's value is shortened with its name, in exactly this picture" with scenarios {
+test "a sheet's value is whole beside a shortened name, in exactly this picture" with scenarios {
   picture = """
-    <svg xmlns='http://www.w3.org/2000/svg' width='202' height='276' viewBox='-20 -20 202 276' font-family='Arial, Helvetica, Liberation Sans, sans-serif' text-anchor='middle' fill='#1f2430'>
-    <rect x='-20' y='-20' width='202' height='276' fill='#fff'/>
-    <path class='tint' d='M 5 30 A 16 16 0 0 1 21 14 L 141 14 A 16 16 0 0 1 157 30 L 157 113 A 16 16 0 0 1 141 129 L 21 129 A 16 16 0 0 1 5 113 Z' fill='#1f66c1' fill-opacity='0.08'/>
-    <path class='tint' d='M 11 88 A 10 10 0 0 1 21 78 L 141 78 A 10 10 0 0 1 151 88 L 151 215 A 16 16 0 0 1 135 231 L 27 231 A 16 16 0 0 1 11 215 Z' fill='#c94f0c' fill-opacity='0.08'/>
-    <g class='patch' fill='#fff' font-weight='bold'><path d='M 5 30 A 16 16 0 0 1 21 14 L 141 14 A 16 16 0 0 1 157 30 L 157 113 A 16 16 0 0 1 141 129 L 21 129 A 16 16 0 0 1 5 113 Z' fill='none' stroke='#1f66c1' stroke-width='2' stroke-dasharray='none'/><rect x='20' y='4' width='53' height='20' rx='10' fill='#1f66c1'/><text font-size='13'><tspan x='46' y='18'>Free</tspan></text></g>
-    <g class='patch' fill='#fff' font-weight='bold'><path d='M 11 88 A 10 10 0 0 1 21 78 L 141 78 A 10 10 0 0 1 151 88 L 151 215 A 16 16 0 0 1 135 231 L 27 231 A 16 16 0 0 1 11 215 Z' fill='none' stroke='#c94f0c' stroke-width='2' stroke-dasharray='none'/><rect x='20' y='68' width='45' height='20' rx='10' fill='#c94f0c'/><text font-size='13'><tspan x='42' y='82'>Pro</tspan></text></g>
-    <g class='item'><rect x='50' y='96' width='62' height='24' rx='5' fill='#fff' stroke='#c9ced8'/><text font-size='13'><tspan x='81' y='112'>Boards</tspan></text></g>
-    <g class='item'><rect x='28' y='32' width='105' height='24' rx='5' fill='#fff' stroke='#c9ced8'/><text font-size='13'><tspan x='80' y='48'>Storage: 1 GB</tspan></text></g>
-    <g class='item'><rect x='20' y='142' width='122' height='24' rx='5' fill='#fff' stroke='#c9ced8'/><text font-size='13'><tspan x='81' y='158'>Storage: 10 GB</tspan></text></g>
-    <g class='item'><rect x='20' y='170' width='122' height='24' rx='5' fill='#fff' stroke='#c9ced8'/><text font-size='13'><tspan x='81' y='186'>Support: Phon…</tspan></text></g>
-    <g class='item'><rect x='20' y='198' width='122' height='24' rx='5' fill='#fff' stroke='#c9ced8'/><text font-size='13'><tspan x='81' y='214'>Scheduled rem…</tspan></text></g>
+    <svg xmlns='http://www.w3.org/2000/svg' width='218' height='292' viewBox='-20 -20 218 292' font-family='Arial, Helvetica, Liberation Sans, sans-serif' text-anchor='middle' fill='#1f2430'>
+    <rect x='-20' y='-20' width='218' height='292' fill='#fff'/>
+    <path class='tint' d='M 5 30 A 16 16 0 0 1 21 14 L 157 14 A 16 16 0 0 1 173 30 L 173 113 A 16 16 0 0 1 157 129 L 21 129 A 16 16 0 0 1 5 113 Z' fill='#1f66c1' fill-opacity='0.08'/>
+    <path class='tint' d='M 11 88 A 10 10 0 0 1 21 78 L 157 78 A 10 10 0 0 1 167 88 L 167 231 A 16 16 0 0 1 151 247 L 27 247 A 16 16 0 0 1 11 231 Z' fill='#c94f0c' fill-opacity='0.08'/>
+    <g class='patch' fill='#fff' font-weight='bold'><path d='M 5 30 A 16 16 0 0 1 21 14 L 157 14 A 16 16 0 0 1 173 30 L 173 113 A 16 16 0 0 1 157 129 L 21 129 A 16 16 0 0 1 5 113 Z' fill='none' stroke='#1f66c1' stroke-width='2' stroke-dasharray='none'/><rect x='20' y='4' width='53' height='20' rx='10' fill='#1f66c1'/><text font-size='13'><tspan x='46' y='18'>Free</tspan></text></g>
+    <g class='patch' fill='#fff' font-weight='bold'><path d='M 11 88 A 10 10 0 0 1 21 78 L 157 78 A 10 10 0 0 1 167 88 L 167 231 A 16 16 0 0 1 151 247 L 27 247 A 16 16 0 0 1 11 231 Z' fill='none' stroke='#c94f0c' stroke-width='2' stroke-dasharray='none'/><rect x='20' y='68' width='45' height='20' rx='10' fill='#c94f0c'/><text font-size='13'><tspan x='42' y='82'>Pro</tspan></text></g>
+    <g class='item'><rect x='58' y='96' width='62' height='24' rx='5' fill='#fff' stroke='#c9ced8'/><text font-size='13'><tspan x='89' y='112'>Boards</tspan></text></g>
+    <g class='item'><rect x='36' y='32' width='105' height='24' rx='5' fill='#fff' stroke='#c9ced8'/><text font-size='13'><tspan x='88' y='48'>Storage: 1 GB</tspan></text></g>
+    <g class='item'><rect x='20' y='142' width='138' height='24' rx='5' fill='#fff' stroke='#c9ced8'/><text font-size='13'><tspan x='89' y='158'>Storage: 10 GB</tspan></text></g>
+    <g class='item'><rect x='20' y='170' width='138' height='40' rx='5' fill='#fff' stroke='#c9ced8'/><text font-size='13'><tspan x='89' y='186'>Support: Phone and</tspan><tspan font-size='0'> </tspan><tspan x='89' y='202'>email</tspan></text></g>
+    <g class='item'><rect x='20' y='214' width='138' height='24' rx='5' fill='#fff' stroke='#c9ced8'/><text font-size='13'><tspan x='89' y='230'>Scheduled rem…</tspan></text></g>
     </svg>
 
     """
@@ -561,5 +561,48 @@ test "a name keeps a letter after an invisible character, in exactly this pictur
   input = "Pro: \u{200b}Boards, AI\u{200b}, Chat\n"
   with_tool(() => {
     expect run_command("--shorten 2", input: input) == CommandResult { stdout: picture }
+  })
+}
+
+test "only a label is shortened in a sheet, in exactly this picture" with scenarios {
+  picture = """
+    <svg xmlns='http://www.w3.org/2000/svg' width='226' height='308' viewBox='-20 -20 226 308' font-family='Arial, Helvetica, Liberation Sans, sans-serif' text-anchor='middle' fill='#1f2430'>
+    <rect x='-20' y='-20' width='226' height='308' fill='#fff'/>
+    <path class='tint' d='M 5 156 A 16 16 0 0 1 21 140 L 165 140 A 16 16 0 0 1 181 156 L 181 247 A 16 16 0 0 1 165 263 L 21 263 A 16 16 0 0 1 5 247 Z' fill='#1f66c1' fill-opacity='0.08'/>
+    <path class='tint' d='M 5 30 A 16 16 0 0 1 21 14 L 165 14 A 16 16 0 0 1 181 30 L 181 105 A 16 16 0 0 1 165 121 L 21 121 A 16 16 0 0 1 5 105 Z' fill='#c94f0c' fill-opacity='0.08'/>
+    <g class='patch' fill='#fff' font-weight='bold'><path d='M 5 156 A 16 16 0 0 1 21 140 L 165 140 A 16 16 0 0 1 181 156 L 181 247 A 16 16 0 0 1 165 263 L 21 263 A 16 16 0 0 1 5 247 Z' fill='none' stroke='#1f66c1' stroke-width='2' stroke-dasharray='none'/><rect x='14' y='130' width='53' height='20' rx='10' fill='#1f66c1'/><text font-size='13'><tspan x='40' y='144'>Free</tspan></text></g>
+    <g class='patch' fill='#fff' font-weight='bold'><path d='M 5 30 A 16 16 0 0 1 21 14 L 165 14 A 16 16 0 0 1 181 30 L 181 105 A 16 16 0 0 1 165 121 L 21 121 A 16 16 0 0 1 5 105 Z' fill='none' stroke='#c94f0c' stroke-width='2' stroke-dasharray='none'/><rect x='14' y='4' width='45' height='20' rx='10' fill='#c94f0c'/><text font-size='13'><tspan x='36' y='18'>Pro</tspan></text></g>
+    <g class='item'><rect x='19' y='158' width='147' height='40' rx='5' fill='#fff' stroke='#c9ced8'/><text font-size='13'><tspan x='92' y='174'>Single sign-on: Not</tspan><tspan font-size='0'> </tspan><tspan x='92' y='190'>included</tspan></text></g>
+    <g class='item'><rect x='19' y='202' width='147' height='24' rx='5' fill='#fff' stroke='#c9ced8'/><text font-size='13'><tspan x='92' y='218'>Storage: 10 GB</tspan></text></g>
+    <g class='item'><rect x='19' y='230' width='147' height='24' rx='5' fill='#fff' stroke='#c9ced8'/><text font-size='13'><tspan x='92' y='246'>Continuous int…: 500</tspan></text></g>
+    <g class='item'><rect x='14' y='32' width='158' height='24' rx='5' fill='#fff' stroke='#c9ced8'/><text font-size='13'><tspan x='93' y='48'>Single sign-on</tspan></text></g>
+    <g class='item'><rect x='14' y='60' width='158' height='24' rx='5' fill='#fff' stroke='#c9ced8'/><text font-size='13'><tspan x='93' y='76'>Storage: 100 GB</tspan></text></g>
+    <g class='item'><rect x='14' y='88' width='158' height='24' rx='5' fill='#fff' stroke='#c9ced8'/><text font-size='13'><tspan x='93' y='104'>Continuous int…: 3,000</tspan></text></g>
+    </svg>
+
+    """
+  input = "Feature,Free,Pro\nSingle sign-on,Not included,yes\nStorage,10 GB,100 GB\nContinuous integration minutes,500,\"3,000\"\n"
+  with_tool(() => {
+    expect run_command("--sheet --shorten 15", input: input) == CommandResult { stdout: picture }
+  })
+}
+
+test "only a label is shortened in a list, in exactly this picture" with scenarios {
+  picture = """
+    <svg xmlns='http://www.w3.org/2000/svg' width='347' height='198' viewBox='-20 -20 347 198' font-family='Arial, Helvetica, Liberation Sans, sans-serif' text-anchor='middle' fill='#1f2430'>
+    <rect x='-20' y='-20' width='347' height='198' fill='#fff'/>
+    <path class='tint' d='M 5 30 A 16 16 0 0 1 21 14 L 286 14 A 16 16 0 0 1 302 30 L 302 137 A 16 16 0 0 1 286 153 L 21 153 A 16 16 0 0 1 5 137 Z' fill='#1f66c1' fill-opacity='0.08'/>
+    <g class='patch' fill='#fff' font-weight='bold'><path d='M 5 30 A 16 16 0 0 1 21 14 L 286 14 A 16 16 0 0 1 302 30 L 302 137 A 16 16 0 0 1 286 153 L 21 153 A 16 16 0 0 1 5 137 Z' fill='none' stroke='#1f66c1' stroke-width='2' stroke-dasharray='none'/><rect x='14' y='4' width='45' height='20' rx='10' fill='#1f66c1'/><text font-size='13'><tspan x='36' y='18'>Pro</tspan></text></g>
+    <g class='item'><rect x='14' y='32' width='122' height='40' rx='5' fill='#fff' stroke='#c9ced8'/><text font-size='13'><tspan x='75' y='56'>Storage: 100 GB</tspan></text></g>
+    <g class='item'><rect x='140' y='32' width='153' height='40' rx='5' fill='#fff' stroke='#c9ced8'/><text font-size='13'><tspan x='216' y='48'>Protected branch</tspan><tspan font-size='0'> </tspan><tspan x='216' y='64'>checks: 5</tspan></text></g>
+    <g class='item'><rect x='14' y='76' width='122' height='40' rx='5' fill='#fff' stroke='#c9ced8'/><text font-size='13'><tspan x='75' y='92'>Protected branch</tspan><tspan font-size='0'> </tspan><tspan x='75' y='108'>reviews: 2</tspan></text></g>
+    <g class='item'><rect x='140' y='76' width='153' height='40' rx='5' fill='#fff' stroke='#c9ced8'/><text font-size='13'><tspan x='216' y='92'>Support hou…: Mon to</tspan><tspan font-size='0'> </tspan><tspan x='216' y='108'>Fri: 9 to 5</tspan></text></g>
+    <g class='item'><rect x='14' y='120' width='122' height='24' rx='5' fill='#fff' stroke='#c9ced8'/><text font-size='13'><tspan x='75' y='136'>Daily 10:30…</tspan></text></g>
+    </svg>
+
+    """
+  input = "Pro: Storage: 100 GB, Protected branch checks: 5, Protected branch reviews: 2, Support hours: Mon to Fri: 9 to 5, Daily 10:30 standup\n"
+  with_tool(() => {
+    expect run_command("--shorten 12", input: input) == CommandResult { stdout: picture }
   })
 }
