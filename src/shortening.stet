@@ -11,6 +11,15 @@ pub fn apply(take listed: Catalog, limit: Limit) -> Catalog {
   claim result.groups == listed.groups and result.items.size == listed.items.size
   claim every index, item in listed.items { result.items[index].groups == item.groups }
 
+  // Whatever follows a colon and a space is still there, exactly as it was.
+  claim every index, item in listed.items {
+    every at in 0..item.name.size {
+      if item.name.bytes[at..].starts_with(": ") {
+        result.items[index].name.ends_with(item.name.bytes[at..])
+      }
+    }
+  }
+
   // A name that's short enough is drawn whole.
   claim every index, item in listed.items {
     if counted(item.name).size <= limit { result.items[index].name == item.name }

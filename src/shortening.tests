@@ -132,31 +132,70 @@ test "short forms that differ in a flag's tags aren't alike" {
   expect drawn_names("X: {england} law, {wales} law", 2) == ["{england}…", "{wales}…"]
 }
 
-// There are few enough pieces that names often start alike.
+// There are few enough pieces that labels often start alike.
 table Piece | text: Str {
   letter    | "a"
   word      | " b"
   ellipsis  | "…"
   unseen    | "\u{200b}"
+  time      | ":3"
+  star      | "⭐"
+  emoji     | "⭐\u{fe0f}"
 }
 
-test "no two items are drawn alike, and a name is only spared if it would be" (
-  spellings: List<List<Piece>>,
+// `gap` is the end of the label, and `rest` is all that follows it.
+table Ending | gap: Str | rest: Str {
+  no_value   | ""       | ""
+  one        | ""       | ": 1"
+  long       | ""       | ": Mon to Fri: 9 to 5"
+  pasted     | ""       | ":\u{200b} 1"
+  french     | " "      | ": 1"
+}
+
+data Typed { label: Text, rest: Text }
+
+fn Typed.name(self) -> Text { @label + @rest }
+
+fn Typed.short(self, limit: Int) -> Typed {
+  Typed { label: plain_cut(unicode.graphemes(@label).map(one => "{one}"), limit), rest: @rest }
+}
+
+fn Typed.has_label_of(self, other: Typed) -> Bool { visible(@label) == visible(other.label) }
+
+// Returns true if `other` is a reason to leave this name's label whole.
+fn Typed.clashes(self, other: Typed, limit: Int) -> Bool {
+  (short, other_short) = (@short(limit), other.short(limit))
+  if not @has_label_of(other) {
+    return short.has_label_of(other) or short.has_label_of(other_short)
+  }
+
+  not short.has_label_of(other_short)
+    or (self != other and visible(short.name()) == visible(other_short.name()))
+}
+
+test "only labels are cut, and one is only spared if the picture would mislead" (
+  spellings: List<(List<Piece>, List<Ending>)>,
 ) {
-  typed = spellings.map(pieces => "a" + pieces.first_items(6).map(piece => piece.text).join(""))
-  listed = parse("X: a, " + typed.join(", "))
-  names = listed.items.map(item => item.name)
+  var names: List<Typed> = [Typed { label: "a", rest: "" }]
+  for (pieces, endings) in spellings {
+    label = "a" + pieces.first_items(6).map(piece => piece.text).join("")
+    for ending in if endings.is_empty() { [Ending.no_value] } else { endings.first_items(3) } {
+      typed = Typed { label: label + ending.gap, rest: ending.rest }
+      if names.all(other => visible(other.name()) != visible(typed.name())) { names.push(typed) }
+    }
+  }
+
   for limit in 2..=8 {
-    drawn = apply(listed, limit).items.map(item => item.name)
+    drawn = drawn_names("X: " + names.map(typed => typed.name()).join(", "), limit)
     expect Set.of(drawn.map(name => visible(name))).size == names.size
 
-    shorts = names.map(name => plain_cut(name.char_list().map(c => "{c}"), limit))
-    for index, short in shorts {
-      others = names[..index] + names[index + 1..] + shorts[..index] + shorts[index + 1..]
-      is_alike = others.any(other => visible(other) == visible(short))
-      expect drawn[index] == if is_alike { names[index] } else { short }
+    clashing = names.filter(typed => names.any(other => typed.clashes(other, limit)))
+    for index, typed in names {
+      expect drawn[index].ends_with(typed.rest)
+      is_spared = clashing.any(other => typed.has_label_of(other))
+      expect drawn[index] == if is_spared { typed.name() } else { typed.short(limit).name() }
     }
   }
 }
 
-fn visible(name: Str) -> Text { name.replace("\u{200b}", "") }
+fn visible(name: Str) -> Text { name.replace("\u{200b}", "").replace("\u{fe0f}", "").trim() }
