@@ -1,13 +1,13 @@
 # Notes
 
 ## Open questions
-- What should `--shorten` do with names that it would make alike? At 12, the ticket draws both
-  `Storage: 10 GB` and `Storage: 10 TB` as `Storage: 10…`, which breaks rule 8. For now the rule wins:
-  those names are drawn whole, with no message, and the others are shortened.
+- Should `--shorten` keep a closing direction mark? It's invisible, so it's dropped with the end of its
+  label. If that label opened a right-to-left override (U+202E), the override then runs on into the
+  value, whose characters are all there, but are shown backward.
 
 ## Rules that must always hold
 1. Every item appears exactly once, by name. With `--only`, that's every item of the chosen groups,
-   and no other appears. With `--shorten`, a long name may be cut.
+   and no other appears. With `--shorten`, a long label may be cut.
 2. An item is inside the outlines of all the groups that it belongs to, and of no others.
 3. A group that's wholly contained in another is drawn within it.
 4. Groups that share no item never overlap.
@@ -19,10 +19,11 @@
 10. Choosing groups never changes which items a drawn group has.
 11. The same groups and items, in the same order, give the same picture byte for byte, from a sheet,
     from a choice or from a list.
-12. Without `--shorten`, no name is shortened. With `--shorten N`, only an item's name of more than N
+12. Without `--shorten`, no name is shortened. With `--shorten N`, only an item's label of more than N
     characters is.
 13. A name is never cut in the middle of a character (a grapheme cluster).
 14. Putting `#` at the start of a group's line never gives another group an item.
+15. Shortening never removes or changes any part of a value.
 
 ## Other rules
 - An outline has no holes. A group that surrounds an outsider leaves an opening.
@@ -38,8 +39,12 @@
 - A group may be named on several lines, an item that's listed twice counts once, and a line may end
   with a comma. An input with no items is refused.
 - Items with the same memberships keep the order of the input. Long names wrap at spaces.
-- A name isn't shortened if it would then read like another drawn item's name, whole or shortened.
-  They're compared as names are, except that a zero-width non-joiner before `…` doesn't count.
+- Labels are compared as names are, and each item keeps its own spelling of its label. In asking whether
+  a cut label reads like another, a zero-width non-joiner before `…` doesn't count.
+- Invisible characters between a colon and its space don't keep it from ending the label. A space before
+  the colon is part of the label, and counts toward N.
+- A label also stays whole if two of its items would become one, as `Storage: 1` and `Storage : 1` would,
+  or if its spellings would be cut differently, as when an invisible character splits a flag in two.
 - For `--shorten`, spaces with only invisible characters between them count as one, and a space at a
   name's start or end, behind an invisible character, doesn't count.
 - In finding a name's first letter, invisible characters don't count, even direction marks, and nor

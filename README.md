@@ -17,7 +17,7 @@ can see which groups overlap and which contain others.
 | `--sheet` | Reads a table from a spreadsheet, instead of a list. |
 | `--yes WORD`, `--no WORD` | Adds a mark for a sheet's cells. Each may be repeated. |
 | `--only NAME` | Draws just this group. It may be repeated. |
-| `--shorten N` | Cuts items' names to N characters, from 2 to 1000. |
+| `--shorten N` | Cuts items' labels to N characters, from 2 to 1000. Values stay whole. |
 
 It exits with 1 for a mistake in the input, 2 for a wrong option or a file that can't be read, and 3
 if the picture can't be written. It refuses, with 2, to write to its own input file. That can't save
@@ -92,18 +92,21 @@ and the name of a row that isn't drawn isn't checked.
 
 ## Shortening names
 
-With `--shorten N`, an item's name of more than N characters is drawn as its first N − 1, less any
-space at their end, and then `…`. At 20, `Data residency in the European Union` becomes
-`Data residency in t…`, and is measured, wrapped and given its direction as if it had been typed so.
+An item's label is its name up to the first colon that a space follows, or all of it if there's none.
+With `--shorten N`, a label of more than N characters is drawn as its first N − 1, less any space at
+their end, and then `…`. The rest of the name is drawn whole, in sheets and lists alike. At 15,
+`Continuous integration minutes: 500` becomes `Continuous int…: 500`, and is measured, wrapped and
+given its direction as if it had been typed so.
 
 A character is a Unicode grapheme cluster, so an accented letter, a flag or a family emoji counts once.
 One that's wholly invisible, such as a soft hyphen, doesn't count. It stays in the part that's kept,
-but is dropped at that part's end. Spaces are tidied first, and a sheet's value is part of its item's
-name. Groups' names, the title and names in messages stay whole.
+but is dropped at that part's end. Spaces are tidied first. Groups' names, the title and names in
+messages stay whole.
 
-A name also stays whole if it would otherwise read like another item in the picture. At 12,
-`Storage: 10 GB` and `Storage: 10 TB` would both become `Storage: 10…`, so neither is shortened. If a
-long name is still there, raise N or reword it so that it differs sooner.
+Items with the same label are cut alike. A label stays whole, with no message, if it would otherwise
+read like a different label in the picture, whole or cut, whatever their values. At 12,
+`Storage per seat` and `Storage per team` would both become `Storage per…`, so neither is shortened. If
+a long label is still there, raise N or reword it so that it differs sooner.
 
 ## How it works
 
@@ -134,11 +137,14 @@ Proved of names and choices, for runs that finish:
 - If `--only` is accepted for a list, exactly the groups that it names are kept, in the input's order.
   Each keeps exactly its items, in their order, and no other item is kept. A sheet uses the same proved
   steps, but that it uses them correctly is only tested.
-- `--shorten N` changes nothing but items' names, and leaves those of N characters or fewer whole. A
-  longer name is cut after N − 1 or N − 2 whole characters, unless it would then match another item's
-  name, whole or cut. Every visible character counts, and nothing else does but spaces. Where a
-  character ends, which spaces count, and that the shorter cut is only made to drop a space, are only
-  tested.
+- `--shorten N` changes nothing but items' names. Whatever follows a colon and a space in a name is
+  still at its end, unchanged. That this holds with an invisible character between the two is only tested.
+- A label of N characters or fewer stays whole. A longer one is cut after N − 1 or N − 2 whole
+  characters, unless it would then match a different label, whole or cut, or one of its items would
+  match another item, or its spellings would be cut differently. Every visible character counts, and
+  nothing else does but spaces. Where a label or a character ends, which spaces count, and that the
+  shorter cut is only made to drop a space, are only tested.
+- If a label is cut, all of its items are drawn with labels that match, and no other item is.
 - Names that were different before shortening are still different after it.
 
 In these, "same", "different" and "match" mean as the program compares names. Its tidying, and which
@@ -177,7 +183,7 @@ Only tested:
   sheets and choices are refused. Generated sheets are compared with a plain model and with their lists,
   and the pictures of one with 20,000 rows are compared byte for byte.
 - That a shortened name gives the same picture as if it had been typed that way. The pictures of 20,000
-  names, half of which have to stay whole, are compared byte for byte.
+  names, with and without values, half of which have to stay whole, are compared byte for byte.
 - Reading the input, including the rules on indented colons and commented-out groups, refusing an
   output that would overwrite it, and that a failed or killed run leaves an existing `-o` picture as
   it was.

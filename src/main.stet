@@ -22,7 +22,7 @@ data Options {
   seed: Int = 1,          // another number gives another arrangement
   effort: Effort = 10,    // how long to search for a clear arrangement
   only: List<Text>,       // draw just this group and its items
-  shorten: Limit?,        // cut items' names to N characters, unless two would become alike
+  shorten: Limit?,        // cut items' labels to N characters, and keep their values whole
   sheet: Bool,            // read a table, with a column for each group and a row for each item
   yes: List<Text>,        // a word that means yes in the sheet
   no: List<Text>,         // a word that means no in the sheet

@@ -407,14 +407,14 @@ test "a shortened name is measured, wrapped and directed as if it had been typed
   })
 }
 
-test "names that would become alike are drawn whole, if both are drawn" with scenarios {
-  input = "Feature,Free,Pro\nStorage,10 GB,10 TB\nScheduled reminders,no,yes\n"
+test "labels that would become alike are drawn whole, if both are drawn" with scenarios {
+  input = "Feature,Free,Pro\nStorage per seat,1 GB,no\nStorage per team,no,10 TB\nScheduled reminders,no,yes\n"
   with_tool(() => {
-    both = run_command("", input: "Free: Storage: 10 GB\nPro: Storage: 10 TB, Scheduled r…")
+    typed = "Free: Storage per seat: 1 GB\nPro: Storage per team: 10 TB, Scheduled r…"
     expect run_command("--sheet --shorten 12", input: input)
-      == CommandResult { stdout: both.stdout }
+      == CommandResult { stdout: run_command("", input: typed).stdout }
 
-    one = run_command("", input: "Pro: Storage: 10…, Scheduled r…")
+    one = run_command("", input: "Pro: Storage per…: 10 TB, Scheduled r…")
     expect run_command("--sheet --shorten 12 --only Pro", input: input)
       == CommandResult { stdout: one.stdout }
   })

@@ -1,11 +1,11 @@
-// Shortens items' names, for `--shorten`.
+// Shortens items' labels, for `--shorten`. In "Storage: 10 GB", the label is "Storage".
 import unicode
 import ./catalog { Catalog, Item, is_blank, key_of }
 
-// The most characters that a name may have. A character is a grapheme cluster that can be seen.
+// The most characters that a label may have. A character is a grapheme cluster that can be seen.
 pub type Limit = Int where 2 <= it <= 1000
 
-// A name stays whole if it could otherwise be taken for another item's.
+// A label stays whole, in all of its items, if cutting it would mislead.
 pub fn apply(take listed: Catalog, limit: Limit) -> Catalog {
   // Only items' names change.
   claim result.groups == listed.groups and result.items.size == listed.items.size
@@ -20,20 +20,28 @@ pub fn apply(take listed: Catalog, limit: Limit) -> Catalog {
     }
   }
 
-  // A name that's short enough is drawn whole.
+  // A label that's short enough is drawn whole.
   claim every index, item in listed.items {
-    if counted(item.name).size <= limit { result.items[index].name == item.name }
+    if counted_in_label(item.name).size <= limit { result.items[index].name == item.name }
   }
 
-  // Every other is cut, unless it would then read like another.
+  // Every other is cut, unless one of its items clashes with another item.
   claim every index, item in listed.items {
     result.items[index].name == item.name or result.items[index].name == cut(item.name, limit)
   }
 
   claim every index, item in listed.items {
-    result.items[index].name == cut(item.name, limit) or any other in 0..listed.items.size {
-      other != index
-        and can_read_as(listed.items[other].name, limit, reading_of(cut(item.name, limit)))
+    result.items[index].name == cut(item.name, limit)
+      or has_clash(candidates_of(listed.items, limit), label_key(item.name))
+  }
+
+  // If a label is cut, exactly the items that have that label are drawn with it.
+  claim every index, item in listed.items {
+    every other, drawn in result.items {
+      if result.items[index].name != item.name {
+        (reading_of(label_key(drawn.name)) == reading_of(label_key(result.items[index].name)))
+          == (label_key(listed.items[other].name) == label_key(item.name))
+      }
     }
   }
 
@@ -42,80 +50,209 @@ pub fn apply(take listed: Catalog, limit: Limit) -> Catalog {
     result.items.all_distinct(item => key_of(item.name))
   }
 
-  owners = owners_of_readings(listed.items, limit)
+  candidates = candidates_of(listed.items, limit)
+  spared = spared_labels(candidates)
   var items = List<Item>()
   for index, item in listed.items {
     invariant every earlier, drawn in items {
-      drawn.name == listed.items[earlier].name or owners[reading_of(drawn.name)] == earlier
+      drawn.name
+        == if spared.has(candidates[earlier].label.key) {
+          listed.items[earlier].name
+        } else {
+          candidates[earlier].short
+        }
     }
 
-    short = cut(item.name, limit)
-    name = if owners[reading_of(short)] == index { short } else { item.name }
+    candidate = candidates[index]
+    name = if spared.has(candidate.label.key) { item.name } else { candidate.short }
     items.push(Item { name, groups: item.groups })
   }
 
   Catalog { groups: listed.groups, items }
 }
 
-// Says which item's name, whole or cut, has each reading. It's none if several items' names do.
-fn owners_of_readings(items: [Item], limit: Limit) -> Map<Text, Size?> {
-  claim every index, item in items {
-    is_held(result, reading_of(item.name), index)
-      and is_held(result, reading_of(cut(item.name, limit)), index)
-  }
+// `short` is the name that an item would get, if its label isn't spared.
+data Candidate { short: Text, label: Readings, name: Readings }
 
-  claim every reading, owner in result {
-    every index in 0..items.size {
-      owner == index or any other in 0..items.size {
-        other != index and can_read_as(items[other].name, limit, reading)
+// `key` says which label or name this is. The others say how it reads when it's whole, and cut.
+data Readings { key: Text, whole: Text, short: Text }
+
+fn candidates_of(items: [Item], limit: Limit) -> List<Candidate> {
+  items.map(item => {
+    short = cut(item.name, limit)
+    (label, name) = (label_key(item.name), key_of(item.name))
+    Candidate {
+      short,
+      label: Readings { key: label, whole: reading_of(label), short: reading_of(label_key(short)) },
+      name: Readings { key: name, whole: name, short: key_of(short) },
+    }
+  })
+}
+
+// Names can clash even where their labels don't, as "Storage: 1" and "Storage : 1" do.
+fn spared_labels(candidates: [Candidate]) -> Set<Text> {
+  claim every one in candidates {
+    every other in candidates {
+      if clashes(one.label, other.label) or clashes(one.name, other.name) {
+        result.has(one.label.key)
       }
     }
   }
 
-  var owners = Map<Text, Size?>()
-  for index, item in items {
-    invariant every earlier in 0..index {
-      is_held(owners, reading_of(items[earlier].name), earlier)
-        and is_held(owners, reading_of(cut(items[earlier].name, limit)), earlier)
+  claim every label in result { has_clash(candidates, label) }
+
+  (labels, names) = (candidates.map(one => one.label), candidates.map(one => one.name))
+  prove every index, one in candidates { labels[index] == one.label and names[index] == one.name }
+
+  var spared = clashing_keys(labels)
+  spec clashing_labels = spared
+  clashing_names = clashing_keys(names)
+  for index, one in candidates {
+    invariant every key in clashing_labels { spared.has(key) }
+    invariant every earlier in candidates[..index] {
+      if clashing_names.has(earlier.name.key) { spared.has(earlier.label.key) }
     }
 
-    add_owner(edit owners, reading_of(item.name), index)
-    add_owner(edit owners, reading_of(cut(item.name, limit)), index)
+    if clashing_names.has(one.name.key) { spared.add(one.label.key) }
+  }
+
+  spared
+}
+
+spec fn has_clash(candidates: [Candidate], label: Text) -> Bool {
+  any one in candidates {
+    one.label.key == label and any other in candidates {
+      clashes(one.label, other.label) or clashes(one.name, other.name)
+    }
+  }
+}
+
+// Labels are compared as names are.
+fn label_key(name: Str) -> Text { key_of(label_of(name)) }
+
+// A non-joiner, which is common inside Persian words, shows nothing once the next letter is gone.
+fn reading_of(key: Str) -> Text { key.replace("\u{200c}…", "…") }
+
+// Two spellings of one label can be cut differently, if an invisible character splits a cluster.
+spec fn clashes(one: Readings, other: Readings) -> Bool {
+  if one.key == other.key { return one.short != other.short }
+  one.short == other.whole or one.short == other.short
+}
+
+fn clashing_keys(all: [Readings]) -> Set<Text> {
+  claim every one in all {
+    every other in all {
+      if clashes(one, other) { result.has(one.key) }
+    }
+  }
+
+  claim every key in result {
+    any one in all {
+      one.key == key and any other in all { clashes(one, other) }
+    }
+  }
+
+  owners = owners_of_readings(all)
+  var keys = Set<Text>(), first_cuts = Map<Text, Text>()
+  for index, one in all {
+    invariant every key, short in first_cuts {
+      any first in all { first.key == key and first.short == short }
+    }
+
+    invariant every earlier in all[..index] {
+      first_cuts.has(earlier.key)
+        and (keys.has(earlier.key)
+          or (first_cuts[earlier.key] == earlier.short and owners[earlier.short] == earlier.key))
+    }
+
+    invariant every key in keys {
+      any first in all {
+        first.key == key and any other in all { clashes(first, other) }
+      }
+    }
+
+    first_cut = first_cuts.get_or_insert(one.key, one.short)
+    if first_cut != one.short or owners[one.short] is none { keys.add(one.key) }
+  }
+
+  keys
+}
+
+// Says which key has each reading, whole or cut. It's none if several keys do.
+fn owners_of_readings(all: [Readings]) -> Map<Text, Text?> {
+  claim every one in all {
+    is_held(result, one.whole, one.key) and is_held(result, one.short, one.key)
+  }
+
+  claim every reading, owner in result {
+    every key: Text {
+      owner == key or any other in all {
+        other.key != key and (other.whole == reading or other.short == reading)
+      }
+    }
+  }
+
+  var owners = Map<Text, Text?>()
+  for one in all {
+    add_owner(edit owners, one.whole, one.key)
+    add_owner(edit owners, one.short, one.key)
   }
 
   owners
 }
 
-fn add_owner(edit owners: Map<Text, Size?>, reading: Text, index: Size) {
-  edit owner = owners.get_or_insert(reading, index)
-  if owner != index { owner = none }
+fn add_owner(edit owners: Map<Text, Text?>, reading: Text, key: Text) {
+  edit owner = owners.get_or_insert(reading, key)
+  if owner != key { owner = none }
 }
 
-spec fn is_held(owners: Map<Text, Size?>, reading: Text, index: Int) -> Bool {
-  owners.has(reading) and (owners[reading] is none or owners[reading] == index)
+spec fn is_held(owners: Map<Text, Text?>, reading: Text, key: Text) -> Bool {
+  owners.has(reading) and (owners[reading] is none or owners[reading] == key)
 }
 
-spec fn can_read_as(name: Str, limit: Limit, reading: Text) -> Bool {
-  reading_of(name) == reading or reading_of(cut(name, limit)) == reading
+// Returns the name up to the first colon that a space follows, with nothing to be seen between
+// them.
+fn label_of(name: Str) -> Str {
+  claim result.size <= name.size and result.bytes == name.bytes[..result.size]
+  claim every at in 0..result.size { not name.bytes[at..].starts_with(": ") }
+
+  for at, byte in name.bytes {
+    if byte != ':' { continue }
+    (_, rest) = unicode.split_prefix_where(name[at + 1..], unicode.is_default_ignorable)
+    if rest.starts_with(" ") { return name[..at] }
+  }
+
+  name
 }
 
-// A non-joiner, which is common inside Persian words, shows nothing once the next letter is gone.
-fn reading_of(name: Str) -> Text { key_of(name).replace("\u{200c}…", "…") }
-
+// Returns the whole name, with its label cut if that's too long.
 fn cut(name: Str, limit: Limit) -> Text {
-  // What's kept of a long name is a number of whole characters.
-  claim if counted(name).size > limit {
-    any last in counted(name)[..limit - 1].last_items(2) {
-      result == unicode.first_graphemes(name, last + 1) + "…"
+  claim every at in 0..name.size {
+    if name.bytes[at..].starts_with(": ") { result.ends_with(name.bytes[at..]) }
+  }
+
+  claim if counted_in_label(name).size <= limit { result == name }
+
+  // What's kept of a long label is a number of whole characters.
+  claim if counted_in_label(name).size > limit {
+    any last in counted_in_label(name)[..limit - 1].last_items(2) {
+      result == unicode.first_graphemes(name, last + 1) + "…" + name[label_of(name).size..]
     }
   }
 
-  places = counted(name)
+  places = counted_in_label(name)
   if places.size <= limit { return name }
 
   // Neither the first character nor two in a row are spaces.
   is_space = is_blank(clusters_of(name)[places[limit - 2]])
-  unicode.first_graphemes(name, places[if is_space { limit - 3 } else { limit - 2 }] + 1) + "…"
+  last = places[if is_space { limit - 3 } else { limit - 2 }]
+  unicode.first_graphemes(name, last + 1) + "…" + name[label_of(name).size..]
+}
+
+// A space before the colon can be seen, so the label is counted as a part of its name.
+fn counted_in_label(name: Str) -> List<Size> {
+  end = unicode.grapheme_count(label_of(name))
+  counted(name).filter(at => at < end)
 }
 
 // Returns the position of each grapheme cluster that counts as a character. Invisible ones can hide

@@ -99,12 +99,38 @@ test "items are shortened, and keep their groups, whose names stay whole" {
     == parse("Enterprise: Boa…, AI\nEducation: AI, Tim…\n: Roa…")
 }
 
-test "only the names that would become alike stay whole" {
-  input = "X: Storage: 10 GB, Scheduled reminders\nY: Storage: 10 TB, Storage: 100 GB"
-  expect drawn_names(input, 12)
-    == ["Storage: 10 GB", "Scheduled r…", "Storage: 10 TB", "Storage: 100 GB"]
+test "a label ends at the first colon that a space follows, and only it is counted and cut" {
+  expect cut("Storage: 100 GB", 7) == "Storage: 100 GB"
+  expect cut("Storage: 100 GB", 6) == "Stora…: 100 GB"
+  expect cut("Support hours: Mon to Fri: 9 to 5", 9) == "Support…: Mon to Fri: 9 to 5"
+  expect cut("At 9:30 daily: yes", 6) == "At 9:…: yes"
+  expect cut("Storage:100 GB", 10) == "Storage:1…" and cut("Storage:", 7) == "Storag…"
+  expect cut("Storage:: 1", 7) == "Storag…: 1" and cut(": 100 GB", 2) == ": 100 GB"
+  expect cut("Stockage : 1", 9) == "Stockage : 1" and cut("Stockage : 1", 8) == "Stockag…: 1"
+  expect cut("Storage:\u{fe0f}\u{200b} 100", 4) == "Sto…:\u{fe0f}\u{200b} 100"
+}
+
+test "only the labels that would become alike stay whole, whatever their values" {
+  input = "X: Storage per seat: 1, Scheduled reminders\nY: Storage per team: 2, Storage per seat"
   expect drawn_names(input, 13)
-    == ["Storage: 10 GB", "Scheduled re…", "Storage: 10 TB", "Storage: 100…"]
+    == ["Storage per seat: 1", "Scheduled re…", "Storage per team: 2", "Storage per seat"]
+  expect drawn_names(input, 14)
+    == ["Storage per s…: 1", "Scheduled rem…", "Storage per t…: 2", "Storage per s…"]
+  expect drawn_names("X: Auto…: 1, Automations: 2", 5) == ["Auto…: 1", "Automations: 2"]
+}
+
+test "a label's spellings are cut alike, and each keeps its own invisible characters" {
+  expect drawn_names("X: ⭐ Priority: 1, ⭐\u{fe0f} Pri\u{ad}ority: 2, ⭐ Priority : 3", 7)
+    == ["⭐ Prio…: 1", "⭐\u{fe0f} Pri\u{ad}o…: 2", "⭐ Prio…: 3"]
+}
+
+test "a label stays whole if its items would become one, or be cut in different places" {
+  names = each<List<Text>>(
+    ["Storage: 1", "Storage : 1", "Storage: 2"],
+    ["Seat: 1", "Seat : 2"],
+    ["🇫🇷 Support: 1", "🇫\u{fe0f}🇷 Support: 2"],
+  )
+  expect drawn_names("X: " + names.join(", "), 4) == names
 }
 
 test "a name stays whole if another was typed as its short form, before or after it" {

@@ -1,13 +1,14 @@
 #!/bin/sh
-# Shortens 20,000 names, of which half start alike and have to stay whole, and compares the picture
-# with that of a list that was shortened by hand. It runs in an empty folder.
+# Shortens 20,000 names, with and without values, of which half start alike and have to stay whole. It
+# compares the picture with that of a list that was shortened by hand, and runs in an empty folder.
 set -eu
 
 awk 'BEGIN {
   for (item = 10000; item < 20000; item++) {
     plan = "Plan " item % 3 ": "
-    print plan item " scheduled reminders, Storage of " item " GB" > "long.txt"
-    print plan item " sch…, Storage of " item " GB" > "short.txt"
+    value = item % 2 ? ": " item " per month" : ""
+    print plan item " scheduled reminders" value ", Storage of " item " GB" value > "long.txt"
+    print plan item " sch…" value ", Storage of " item " GB" value > "short.txt"
   }
 }'
 
