@@ -81,3 +81,5 @@ The owner has settled these:
 - A group with no items is refused.
 - Widths are estimates, with the limit that README.md gives. No font is embedded, and no text is
   squeezed.
+- The other questions in REVIEWS.md's two reviews stay as the program has them. README.md gives the
+  limits that are likeliest to hurt.

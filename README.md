@@ -108,6 +108,13 @@ read like a different label in the picture, whole or cut, whatever their values.
 `Storage per seat` and `Storage per team` would both become `Storage per…`, so neither is shortened. If
 a long label is still there, raise N or reword it so that it differs sooner.
 
+## Limits
+
+- Only the ASCII comma and colon separate in a list, and `1,000` needs quotation marks.
+- A sheet's names must be in its first column, and a no that isn't in the table above needs `--no`.
+- A lone `"` at the start of a cell runs on to the next `"`, across rows.
+- Input that comes through a pipe can be overwritten by `-o`, as in `cat a.txt | tmp/main -o a.txt`.
+
 ## How it works
 
 Items with identical memberships form a cluster (`clusters`), which takes one cell of a grid. Each
