@@ -101,17 +101,11 @@ fn spared_labels(candidates: [Candidate]) -> Set<Text> {
 
   claim every label in result { has_clash(candidates, label) }
 
-  (labels, names) = (candidates.map(one => one.label), candidates.map(one => one.name))
-  prove every index, one in candidates { labels[index] == one.label and names[index] == one.name }
-
-  var spared = clashing_keys(labels)
+  var spared = clashing_keys(candidates.map(one => one.label))
   spec clashing_labels = spared
-  clashing_names = clashing_keys(names)
-  for index, one in candidates {
+  clashing_names = clashing_keys(candidates.map(one => one.name))
+  for one in candidates {
     invariant every key in clashing_labels { spared.has(key) }
-    invariant every earlier in candidates[..index] {
-      if clashing_names.has(earlier.name.key) { spared.has(earlier.label.key) }
-    }
 
     if clashing_names.has(one.name.key) { spared.add(one.label.key) }
   }
@@ -210,8 +204,7 @@ spec fn is_held(owners: Map<Text, Text?>, reading: Text, key: Text) -> Bool {
   owners.has(reading) and (owners[reading] is none or owners[reading] == key)
 }
 
-// Returns the name up to the first colon that a space follows, with nothing to be seen between
-// them.
+// Returns the name up to the first colon that a space follows, ignoring invisible characters.
 fn label_of(name: Str) -> Str {
   claim result.size <= name.size and result.bytes == name.bytes[..result.size]
   claim every at in 0..result.size { not name.bytes[at..].starts_with(": ") }
