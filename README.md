@@ -147,10 +147,10 @@ Proved of names and choices, for runs that finish:
 - `--shorten N` changes nothing but items' names. Whatever follows a colon and a space in a name is
   still at its end, unchanged. That this holds with an invisible character between the two is only tested.
 - A label of N characters or fewer stays whole. A longer one is cut after N − 1 or N − 2 whole
-  characters, unless it would then match a different label, whole or cut, or one of its items would
-  match another item, or its spellings would be cut differently. Every visible character counts, and
-  nothing else does but spaces. Where a label or a character ends, which spaces count, and that the
-  shorter cut is only made to drop a space, are only tested.
+  characters, unless one of its items clashes with another item. Every visible character counts, and
+  nothing else does but spaces. Where a label or a character ends, which spaces count, that the shorter
+  cut is only made to drop a space, and that the only clashes are those above and in NOTES.md, are only
+  tested.
 - If a label is cut, all of its items are drawn with labels that match, and no other item is.
 - Names that were different before shortening are still different after it.
 
