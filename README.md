@@ -114,6 +114,8 @@ a long label is still there, raise N or reword it so that it differs sooner.
 - A sheet's names must be in its first column, and a no that isn't in the table above needs `--no`.
 - A lone `"` at the start of a cell runs on to the next `"`, across rows.
 - Input that comes through a pipe can be overwritten by `-o`, as in `cat a.txt | tmp/main -o a.txt`.
+- A cut drops a closing direction mark. If a cut label opened a right-to-left override (U+202E), its
+  value is shown backward, so `100` reads `001`. Remove the override, or don't shorten.
 
 ## How it works
 

@@ -37,6 +37,11 @@ test "a space that an invisible character hid from tidying doesn't count" {
   expect cut("Audit \u{200b} logs", 7) == "Audit…"
 }
 
+// README.md gives this as a limit, since the override then runs on into the value.
+test "a cut drops a closing direction mark" {
+  expect cut("\u{202e}Storage\u{202c}: 100", 4) == "\u{202e}Sto…: 100"
+}
+
 // Each is one grapheme cluster, and joins none of the others.
 table Sample  | text: Str {
   letter      | "a"
