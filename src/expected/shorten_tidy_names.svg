@@ -1,0 +1,9 @@
+<svg xmlns='http://www.w3.org/2000/svg' width='161' height='194' viewBox='-20 -20 161 194' font-family='Arial, Helvetica, Liberation Sans, sans-serif' text-anchor='middle' fill='#1f2430'>
+<rect x='-20' y='-20' width='161' height='194' fill='#fff'/>
+<path class='tint' d='M 5 30 A 16 16 0 0 1 21 14 L 100 14 A 16 16 0 0 1 116 30 L 116 133 A 16 16 0 0 1 100 149 L 21 149 A 16 16 0 0 1 5 133 Z' fill='#1f66c1' fill-opacity='0.08'/>
+<g class='patch' fill='#fff' font-weight='bold'><path d='M 5 30 A 16 16 0 0 1 21 14 L 100 14 A 16 16 0 0 1 116 30 L 116 133 A 16 16 0 0 1 100 149 L 21 149 A 16 16 0 0 1 5 133 Z' fill='none' stroke='#1f66c1' stroke-width='2' stroke-dasharray='none'/><rect x='14' y='4' width='45' height='20' rx='10' fill='#1f66c1'/><text font-size='13'><tspan x='36' y='18'>Pro</tspan></text></g>
+<g class='item'><rect x='14' y='32' width='93' height='24' rx='5' fill='#fff' stroke='#c9ced8'/><text font-size='13'><tspan x='60' y='48'>Dashboards</tspan></text></g>
+<g class='item'><rect x='14' y='60' width='93' height='24' rx='5' fill='#fff' stroke='#c9ced8'/><text font-size='13'><tspan x='60' y='76'>Automatio…</tspan></text></g>
+<g class='item'><rect x='14' y='88' width='93' height='24' rx='5' fill='#fff' stroke='#c9ced8'/><text font-size='13'><tspan x='60' y='104'>Priority…</tspan></text></g>
+<g class='item'><rect x='14' y='116' width='93' height='24' rx='5' fill='#fff' stroke='#c9ced8'/><text font-size='13'><tspan x='60' y='132'>Audit logs</tspan></text></g>
+</svg>
