@@ -103,6 +103,32 @@ test "the seed and the effort are read, and the effort's range is checked" with 
   })
 }
 
+test "a group that can't be joined up is drawn as patches" with scenarios {
+  var input = ""
+  for utility in ["Gas", "Power", "Water"] {
+    for house in 1..=3 { input.add("{utility} {house}: {utility}, House {house}\n") }
+  }
+
+  with_tool(() => {
+    expect run_command("", input: input) == printed("search_split_group.svg")
+  })
+}
+
+test "a seed and an effort fix the picture, even with twin groups and a 13th style" with scenarios {
+  var input = """
+    Free: a, ab, ac, abc
+    Pro: b, ab, bc, abc
+    Team: c, ac, bc, abc
+    Team yearly: abc, bc, ac, c
+
+    """
+  for number in 1..=9 { input.add("Add-on {number}: Extra {number}\n") }
+
+  with_tool(() => {
+    expect run_command("--seed 7 --effort 2", input: input) == printed("search_seed_and_effort.svg")
+  })
+}
+
 // ---- Lists ----
 
 test "items with colons are drawn whole" with scenarios {
@@ -206,6 +232,7 @@ test "a mistake in a sheet is reported with its row, and nothing is drawn" with 
       "Feature,Free,Pro\nBoards,yes,yes\nCredits,1,000,\n",
       "row 3: this row has 4 cells, but the first has 3",
     ),
+    ("\nFeature,Free,Pro\nBoards,no,yes\n", `row 2: the group "Free" has no items`),
     (
       "Feature,Free,Pro\nStorage,1 GB,10 GB\nBoards,yes,yes\nStorage: 10 GB,yes,no\n",
       `row 4: "Storage: 10 GB" is also drawn by row 2`,
@@ -268,6 +295,14 @@ test "two plans are chosen from a sheet with notes" with scenarios {
   })
 }
 
+test "an unchosen column still sets the order, in a table that starts at B2" with scenarios {
+  input = ",,,,\n,Feature,Free,Pro,Team\n,Seats,10,5,10\n,Boards,yes,yes,yes\n"
+  with_tool(() => {
+    expect run_command("--sheet --only Team --only Pro", input: input)
+      == printed("only_sheet_order.svg")
+  })
+}
+
 test "a bad byte in a column that isn't chosen doesn't change the picture" with scenarios {
   start = "Feature,Free,Notes\nCaf\u{fffd},yes,caf"
   with_tool(() => {
@@ -304,6 +339,13 @@ test "a long name is shortened" with scenarios {
     """
   with_tool(() => {
     expect run_command("--shorten 20", input: input) == printed("shorten_long_name.svg")
+  })
+}
+
+test "at 250, a label of 250 characters is whole, and one of 251 is cut" with scenarios {
+  input = "Pro: {"Word ".repeat(49)}fives, {"Text ".repeat(49)}sixths: 10\n"
+  with_tool(() => {
+    expect run_command("--shorten 250", input: input) == printed("shorten_large_limit.svg")
   })
 }
 
@@ -414,6 +456,13 @@ test "invisible characters don't count toward --shorten" with scenarios {
   input = "Pro: Daten\u{ad}schutz, Zeit\u{ad}erfassung, Dashboard \u{200b}sharing\n"
   with_tool(() => {
     expect run_command("--shorten 11", input: input) == printed("shorten_invisible.svg")
+  })
+}
+
+test "a space before the colon spares a label only if two items would merge" with scenarios {
+  input = "Free: Stockage: 10, \u{200b} Tableaux\nPro: Stockage : 10, Membres: 5, Membres : 50\n"
+  with_tool(() => {
+    expect run_command("--shorten 6", input: input) == printed("shorten_spaces.svg")
   })
 }
 
