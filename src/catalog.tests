@@ -1,3 +1,5 @@
+import ./samples { character, characters_with, quoted, range_ends_of }
+
 // Returns each item with the names of its groups, as in "a<X Y>".
 fn summary(input: Str) -> List<Text> {
   catalog = parse(input)
@@ -57,8 +59,6 @@ data Line { is_indented: Bool, items: List<Listed> }
 fn Listed.written(self) -> Text {
   if @is_quoted { quoted(@sample.text) } else { @sample.text }
 }
-
-fn quoted(name: Str) -> Text { `"` + name.replace(`"`, `""`) + `"` }
 
 test "an item with a colon needs quotation marks only if its line is indented" (lines: List<Line>) {
   var input = "X: a\n  # Y: later\n", names: List<Text> = ["a"]
@@ -176,16 +176,14 @@ test "names that differ only in a sign are different names" {
 
 // This goes by Unicode's lists, and not by the program's idea of what can be seen.
 fn visible_characters(first: Int, last: Int) -> List<Char> {
-  var unseen = Set.of([0xfffe, 0xffff])
+  var unseen = Set.of(['\u{fffe}', '\u{ffff}'])
   for property in ["White_Space", "Default_Ignorable_Code_Point", "Control"] {
-    for range in (unicode.property_ranges(property) else panic("it's a property")).chunks(2) {
-      for code in range[0]..=range[1] { unseen.add(code) }
-    }
+    unseen.extend(characters_with(property))
   }
 
   var found = List<Char>()
   for code in first..=last {
-    if not unseen.has(code) and Char.of(u32(code)) is some(c) { found.push(c) }
+    if Char.of(u32(code)) is some(c) and not unseen.has(c) { found.push(c) }
   }
 
   found
@@ -231,12 +229,9 @@ test "files that each start with a byte-order mark can be joined" {
   expect summary(files.join("")) == ["a<X>", "b<X>", "d<>"]
 }
 
-// Unicode lists these characters as ranges, and this takes both ends of each.
 test "no invisible character, anywhere in ASCII input, changes which items are in which groups" {
   input = "# c: d\nX: a b, \"c, d\"\n\n  \"at 9:30\", e\n\"Y: 1\": a b\nX: e, f\n: f, g"
-  for code in unicode.property_ranges("Default_Ignorable_Code_Point")
-      else panic("it's a property") {
-    mark = Char.of(u32(code)) else panic("it's a character")
+  for mark in range_ends_of("Default_Ignorable_Code_Point") {
     for at in 0..=input.size {
       Catalog { groups, items } = parse("{input[..at]}{mark}{input[at..]}")
       expect items.map(item => item.groups) == [[0, 1], [0], [0], [0], [0], []]
@@ -272,10 +267,7 @@ test "the text and emoji selectors, anywhere in any name, make no other item or 
 
 test "every other variation selector makes another name" {
   for (first, last) in [(0x180b, 0x180d), (0xfe00, 0xfe0d), (0xe0100, 0xe01ef)] {
-    for code in first..=last {
-      selector = Char.of(u32(code)) else panic("it's a character")
-      expect parse("X: 葛, 葛{selector}").items.size == 2
-    }
+    for code in first..=last { expect parse("X: 葛, 葛{character(code)}").items.size == 2 }
   }
 }
 

@@ -1,4 +1,5 @@
 import ./arial
+import ./samples { characters_with }
 
 test "a long name wraps at its spaces, and a long word is kept whole" {
   expect caption("Boards", :item).lines == ["Boards"]
@@ -29,12 +30,9 @@ test "no Latin, Greek or Cyrillic letter or symbol is wider in Arial than its es
 
 // Noto Color Emoji's pictures are just under 1.25 times as wide as the font's size.
 test "every emoji gets a picture's width, even if it's plain text without its selector" {
-  for range in (unicode.property_ranges("Emoji") else panic("it's a property")).chunks(2) {
-    for code in range[0]..=range[1] {
-      base = Char.of(u32(code)) else panic("it's a character")
-      emoji = if base <= '~' { "{base}\u{fe0f}\u{20e3}" } else { "{base}\u{fe0f}" }
-      expect text_width(emoji.repeat(100), :item) >= 125 * Style.item.font_size
-    }
+  for base in characters_with("Emoji") {
+    emoji = if base <= '~' { "{base}\u{fe0f}\u{20e3}" } else { "{base}\u{fe0f}" }
+    expect text_width(emoji.repeat(100), :item) >= 125 * Style.item.font_size
   }
 }
 

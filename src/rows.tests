@@ -1,3 +1,5 @@
+import ./samples { quoted }
+
 // Returns each row with its number, as in "1 a|b".
 fn summary(input: Str) -> List<Text> {
   split(input).map(row => "{row.number} {row.cells.join("|")}")
@@ -63,8 +65,7 @@ table Piece | text: Str {
 
 // Quotes a cell only if it has to, as a spreadsheet does.
 fn written(cell: Str, separator: Str) -> Text {
-  if not [separator, "\"", "\n"].any(mark => cell.contains(mark)) { return cell }
-  `"` + cell.replace(`"`, `""`) + `"`
+  if [separator, "\"", "\n"].any(mark => cell.contains(mark)) { quoted(cell) } else { cell }
 }
 
 test "any cells that are written out are read back" (pairs: List<(List<Piece>, List<Piece>)>) {

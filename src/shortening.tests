@@ -1,4 +1,5 @@
 import ./catalog { parse }
+import ./samples { characters_with }
 
 test "a name is cut only if it has more characters than the limit" {
   expect cut("Dashboards", 11) == "Dashboards" and cut("Dashboards", 10) == "Dashboards"
@@ -18,9 +19,7 @@ test "a space before the ellipsis is dropped, unless it's part of a character" {
 }
 
 test "no invisible character counts, whether it's a grapheme cluster or part of one" {
-  for code in unicode.property_ranges("Default_Ignorable_Code_Point")
-      else panic("it's a property") {
-    mark = Char.of(u32(code)) else panic("it's a character")
+  for mark in characters_with("Default_Ignorable_Code_Point") {
     for at in 0..=10 {
       name = "{"Audit logs"[..at]}{mark}{"Audit logs"[at..]}"
       expect cut(name, 10) == name

@@ -4,7 +4,7 @@ import ./catalog
 import ./inspection { Member, faults, membership_faults, patch_names }
 import ./picture { Picture, writings }
 import ./placement { Search }
-import ./samples { shuffled_grid }
+import ./samples { characters_with, quoted, shuffled_grid }
 
 const group_names: List<Text> = [
   "A",
@@ -26,8 +26,6 @@ fn members_of(masks: [Mask]) -> List<Member> {
     Member { name: "item {index}" + " and more".repeat(index % 4), groups }
   })
 }
-
-fn quoted(name: Str) -> Text { `"` + name.replace(`"`, `""`) + `"` }
 
 fn content_of(members: [Member]) -> Content {
   var input = ""
@@ -177,17 +175,6 @@ test "a name's first letter sets one direction for all of its lines" (
   // The title, the group and the item all have this name.
   drawn = writings(draw_shuffled([Member { name, groups: [name] }], 0, name))
   expect drawn.map(each => (each.text(), each.is_right_to_left)) == List.filled(3, (name, expected))
-}
-
-fn characters_with(property: Str) -> List<Char> {
-  var found = List<Char>()
-  for range in (unicode.property_ranges(property) else panic("it's a property")).chunks(2) {
-    for code in range[0]..=range[1] {
-      found.push(Char.of(u32(code)) else panic("it's a character"))
-    }
-  }
-
-  found
 }
 
 fn drawn_left_to_right(names: [Text]) -> List<Text> {

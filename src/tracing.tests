@@ -23,6 +23,12 @@ fn shapes(rows: [Str]) -> List<Text> {
     .map(border => border.edges.map(edge => "{edge.side.name} {length(edge)}").join(", "))
 }
 
+// Returns the rows of a square, which has a # for each bit of `mask` that's set.
+fn square_of(mask: Int, width: Size) -> List<Text> {
+  marks = List.filled_by(width * width, at => if ((mask >> at) & 1) == 1 { "#" } else { "." })
+  marks.chunks(width).map(row => row.join(""))
+}
+
 test "a border goes clockwise, with one edge for each straight stretch" {
   expect shapes(["###", "###"]) == ["top 3, right 2, bottom 3, left 2"]
   expect shapes([".#", "##"]) == ["top 1, right 2, bottom 2, left 1, top 1, left 1"]
@@ -34,12 +40,7 @@ test "cells that touch only at a corner are separate patches" {
 
 test "every side between a member and an outsider is traced once, in any shape of 3 by 3" {
   for mask in 0..512 {
-    rows = List.filled_by(
-      3,
-      y => List
-        .filled_by(3, x => if ((mask >> (3 * y + x)) & 1) == 1 { "#" } else { "." })
-        .join(""),
-    )
+    rows = square_of(mask, 3)
     var walls = 0
     for y, row in rows {
       for x, mark in row.bytes {
@@ -54,12 +55,7 @@ test "every side between a member and an outsider is traced once, in any shape o
 
 test "a border isn't an outer one exactly when it's a hole's, in any shape of 4 by 4" {
   for mask in 0..1 << 16 {
-    rows = List.filled_by(
-      4,
-      y => List
-        .filled_by(4, x => if ((mask >> (4 * y + x)) & 1) == 1 { "#" } else { "." })
-        .join(""),
-    )
+    rows = square_of(mask, 4)
     borders = borders_of(rows.map(row => row[..]))
     expect borders.count(border => border.is_outer()) == flooding.patch_count(rows)
     expect borders.count(border => not border.is_outer()) == flooding.hole_count(rows)
