@@ -1,5 +1,6 @@
 // Narrows what was read to the groups that `--only` names.
-import ./catalog { Catalog, Item, is_blank, key_of, normalized }
+import ./catalog { Catalog, Item }
+import ./naming { is_blank, key_of, normalized }
 
 pub data UnknownGroup { name: Text, groups: List<Text> }
 

@@ -1,4 +1,4 @@
-import ./catalog { parse }
+import ./list { parse }
 
 const plans = """
   Free: Comments, Boards, Ads

@@ -1,7 +1,7 @@
-import ./catalog
+import ./list
 
 fn names_by_cluster(input: Str) -> List<Text> {
-  gather(catalog.parse(input).items).map(cluster => cluster.items.map(item => item.name).join(" "))
+  gather(list.parse(input).items).map(cluster => cluster.items.map(item => item.name).join(" "))
 }
 
 test "items with identical memberships are gathered, in their order" {

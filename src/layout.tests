@@ -1,7 +1,7 @@
-import ./catalog
+import ./list
 
 fn layout_of(input: Str) -> Layout {
-  content = Content.of(catalog.parse(input))
+  content = Content.of(list.parse(input))
   Layout.of(content, Grid.in_order(content.clusters.size))
 }
 

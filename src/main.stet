@@ -6,7 +6,10 @@ import system
 import ./catalog { Catalog }
 import ./choice
 import ./content { Content }
+import ./list
 import ./marks { Marks }
+import ./mistakes { InputError }
+import ./naming { tidy_name }
 import ./placement { Search }
 import ./rows
 import ./sheet
@@ -58,7 +61,7 @@ fn read_input(options: Options) -> List<u8> {
 }
 
 fn read_title(options: Options) -> Text? {
-  catalog.tidy_name(try options.title) catch problem {
+  tidy_name(try options.title) catch problem {
     fail Failure.cannot_start("--title: {problem.message}")
   }
 }
@@ -74,10 +77,10 @@ fn read_marks(options: Options) -> Marks {
 fn read_catalog(input: [u8], marks: Marks, options: Options) -> Catalog {
   {
     if options.sheet { return sheet.parse(input, marks, options.only) }
-    choice.apply(catalog.parse(input), options.only)
+    choice.apply(list.parse(input), options.only)
   } catch e {
     fail match e {
-      catalog.InputError(mistake) => Failure.bad_input(mistake.message())
+      InputError(mistake) => Failure.bad_input(mistake.message())
       rows.Mistake(mistake) => Failure.bad_input(mistake.message())
       choice.UnknownGroup(unknown) => Failure.cannot_start("--only: {unknown.message()}")
     }

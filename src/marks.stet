@@ -1,6 +1,6 @@
 // Says what a sheet's cell means.
 import unicode
-import ./catalog
+import ./naming
 
 pub type Meaning = yes | no | unclear | value
 
@@ -22,7 +22,7 @@ pub fn Marks.of(yes_words: [Text], no_words: [Text]) -> Marks {
 }
 
 pub fn Marks.meaning(self, cell: Str) -> Meaning {
-  if catalog.is_blank(cell) { return :no }
+  if naming.is_blank(cell) { return :no }
   key = key_of(cell)
   @given.get(key) else usual_meaning(key)
 }
@@ -36,7 +36,7 @@ table usual_meaning(key: Str) -> Meaning {
 }
 
 fn key_of_word(word: Str, option: Str) -> Text {
-  if catalog.is_blank(word) { fail WrongWord { message: "{option}: the word is blank" } }
+  if naming.is_blank(word) { fail WrongWord { message: "{option}: the word is blank" } }
   key_of(word)
 }
 
@@ -44,5 +44,5 @@ fn key_of_word(word: Str, option: Str) -> Text {
 // between two accents would keep them from being put in order.
 fn key_of(mark: Str) -> Text {
   plain = mark.replace("\u{fe0e}", "").replace("\u{fe0f}", "")
-  catalog.key_of(unicode.fold_full(unicode.nfd(plain)))
+  naming.key_of(unicode.fold_full(unicode.nfd(plain)))
 }

@@ -1,7 +1,7 @@
-import ./catalog
+import ./list
 
 fn arranged(input: Str, seed: Int = 1) -> Layout {
-  arrange(Content.of(catalog.parse(input)), Search { seed, effort: 2 })
+  arrange(Content.of(list.parse(input)), Search { seed, effort: 2 })
 }
 
 fn corner_counts(layout: Layout) -> List<Int> {
@@ -18,7 +18,7 @@ test "a seed always gives the same picture" {
 }
 
 test "no attempt is clearer than the picture that's chosen" {
-  content = Content.of(catalog.parse("W: a, c, e, h\nX: a, b, c, d\nY: b, d, e, f\nZ: c, d, f, g"))
+  content = Content.of(list.parse("W: a, c, e, h\nX: a, b, c, d\nY: b, d, e, f\nZ: c, d, f, g"))
   costs = List.filled_by(attempts, index => {
     var rng = random.stream(1, index)
     cost(attempt(content, 1, edit rng))
@@ -34,7 +34,7 @@ test "three groups with every overlap are each in one patch, with few corners" {
 }
 
 test "refining a poor draft makes nested groups into rectangles" {
-  content = Content.of(catalog.parse("W: a, b, c, d, e\nX: a, e\nY: b, d\nZ: a\nV: b\n: f"))
+  content = Content.of(list.parse("W: a, b, c, d, e\nX: a, e\nY: b, d\nZ: a\nV: b\n: f"))
   draft = Grid.in_order(content.clusters.size)
   var rng = random.new(1)
   expect corner_counts(Layout.of(content, draft)) != [4, 4, 4, 4, 4]

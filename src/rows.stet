@@ -1,6 +1,8 @@
 // Splits a sheet into rows of cells, without looking at what they mean.
 import scan
-import ./catalog { Problem, is_blank, is_invisible }
+import ./mistakes { Problem }
+import ./naming { is_blank, is_invisible, tidy_name }
+import ./syntax
 
 // `number` is the one that the spreadsheet shows.
 pub data Row { number: Int, cells: List<Text> }
@@ -42,7 +44,7 @@ const undecoded: Char = '\u{ffff}'
 
 // `utf8_lossy` won't do, since its U+FFFD can't be told from one that was in the input.
 fn decode(input: [u8]) -> Text {
-  bytes = catalog.with_line_feeds(input)
+  bytes = syntax.with_line_feeds(input)
   if bytes.utf8() is some(valid) { return valid }
 
   var text = "", at = 0
@@ -62,7 +64,7 @@ pub fn Row.name_at(self, column: Size) -> Text {
     fail Mistake { row: @number, reason: Problem.not_utf8.message }
   }
 
-  catalog.tidy_name(cell) catch problem { fail Mistake { row: @number, reason: problem.message } }
+  tidy_name(cell) catch problem { fail Mistake { row: @number, reason: problem.message } }
 }
 
 // `separator` is none until the first one is met.
@@ -80,8 +82,9 @@ fn read_row(edit scanner: scan.Scanner, edit separator: Char?) -> List<Text> {
 fn read_cell(edit scanner: scan.Scanner, separator: Char?) -> Text {
   margin = scanner.eat_chars_while(c => is_invisible(c) and not ends_cell(c, separator))
   if not scanner.eat("\"") { return margin + read_unquoted(edit scanner, separator) }
-  text = catalog.read_quoted(edit scanner)
+  text = syntax.read_quoted(edit scanner)
   if not is_blank(read_unquoted(edit scanner, separator)) { fail Problem.after_quote }
+
   text
 }
 

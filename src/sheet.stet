@@ -4,9 +4,11 @@
 //     Boards,yes,yes
 //     Storage,1 GB,10 GB
 import bitset { BitSet }
-import ./catalog { Catalog, InputError, Item, is_blank, key_of, normalized }
+import ./catalog { Catalog, Item }
 import ./choice { Choice }
 import ./marks { Marks }
+import ./mistakes { InputError }
+import ./naming { is_blank, key_of, normalized }
 import ./rows { Mistake, Row }
 
 // `only` names the groups to draw, or is empty to draw everything.

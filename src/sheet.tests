@@ -1,3 +1,5 @@
+import ./list
+
 fn read(input: Str, only: [Text] = []) -> Catalog { parse(input, Marks.of([], []), only) }
 
 fn refusal(input: [u8], only: [Text] = []) -> Text? {
@@ -6,29 +8,29 @@ fn refusal(input: [u8], only: [Text] = []) -> Text? {
 }
 
 test "a yes gives the row's item, and a value gives an item of its own" {
-  expect read("Feature,Free,Pro\nBoards,yes,yes\nStorage,1 GB,10 GB\nSeats,0,1") == catalog.parse(
+  expect read("Feature,Free,Pro\nBoards,yes,yes\nStorage,1 GB,10 GB\nSeats,0,1") == list.parse(
     "Free: Boards\nPro: Boards\nFree: Storage: 1 GB\nPro: Storage: 10 GB\nFree: Seats: 0\nPro: Seats: 1"
   )
 }
 
 test "groups with the same value share it, as it was first spelled, and case matters" {
   expect read("F,A,B,C,D\n Disk ,1\u{a0} GB\u{200b},yes,\"1\nGB\",1 gb")
-    == catalog.parse("A: Disk: 1 GB\u{200b}\nB: Disk\nC: Disk: 1 GB\nD: Disk: 1 gb")
+    == list.parse("A: Disk: 1 GB\u{200b}\nB: Disk\nC: Disk: 1 GB\nD: Disk: 1 gb")
 }
 
 test "a row of noes is an item in no group" {
   expect read("F,A\nLimits,\n# of seats,y\nLater,n/a")
-    == catalog.parse(": Limits\nA: # of seats\n: Later")
-  expect read("Feature\na\nb") == catalog.parse(": a, b")
+    == list.parse(": Limits\nA: # of seats\n: Later")
+  expect read("Feature\na\nb") == list.parse(": a, b")
 }
 
 test "the first cell is ignored, and the table may start at B2" {
   input = each(",A\na,y", "A,A\na,y", "\u{1b},A\na,y", ",,\n,F,A\n,a,y", "F,,A,\na,,y,")
-  expect read(input) == catalog.parse("A: a")
+  expect read(input) == list.parse("A: a")
 }
 
 test "two rows may have one name if they draw different items" {
-  expect read("F,A,B\nDisk,,\nDisk,1,\nDisk,,2") == catalog.parse(": Disk\nA: Disk: 1\nB: Disk: 2")
+  expect read("F,A,B\nDisk,,\nDisk,1,\nDisk,,2") == list.parse(": Disk\nA: Disk: 1\nB: Disk: 2")
 }
 
 test "two rows that would draw the same name are refused, with both rows" {
@@ -64,11 +66,11 @@ test "the names and content of the columns that aren't chosen can't cause a refu
   name = each("", "Notes", "\u{1b}")
   cell = each("x", "no", "yes", "\u{1b}", "b")
   input = concat(["F,{name},A,{name},Empty\na,{cell},y,Jos", [0xe9], ",\na: b,,y,{cell},"])
-  expect parse(input, Marks.of([], []), ["A"]) == catalog.parse("A: a, a: b")
+  expect parse(input, Marks.of([], []), ["A"]) == list.parse("A: a, a: b")
 }
 
 test "nor can the name of a row that isn't drawn" {
-  expect read("F,A,B\na,,\na,y,\na,no,y\n,no,y\n\u{1b},,", ["A"]) == catalog.parse("A: a")
+  expect read("F,A,B\na,,\na,y,\na,no,y\n,no,y\n\u{1b},,", ["A"]) == list.parse("A: a")
 }
 
 // Side by side, the parts of U+FFFD can make a whole one.
@@ -97,7 +99,7 @@ test "each cell's bytes are judged alone, and only if it's used" {
         expect refusal(input, ["A"]) == "row 1: this isn't UTF-8 text"
       } else if name.utf8() is some(text) {
         expect parse(input, Marks.of([], []), ["A"])
-          == catalog.parse(if index == 0 { "A: {text}" } else { "A: a: {text}" })
+          == list.parse(if index == 0 { "A: {text}" } else { "A: a: {text}" })
       } else {
         expect refusal(input, ["A"]) == "row 2: this isn't UTF-8 text"
       }
@@ -124,5 +126,5 @@ test "the first cell and a column with no name aren't groups that can be chosen"
 
 test "a choice keeps the whole sheet's order and first spelling" {
   expect read("F,A,B,C\nSeats,10\u{200b},5,10", ["C", "B"])
-    == catalog.parse(": Seats: 10\u{200b}\nB: Seats: 5\nC: Seats: 10")
+    == list.parse(": Seats: 10\u{200b}\nB: Seats: 5\nC: Seats: 10")
 }

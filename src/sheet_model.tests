@@ -2,6 +2,7 @@
 import random
 import ./catalog { Catalog }
 import ./choice
+import ./list
 import ./marks { Marks }
 import ./rows
 import ./sheet
@@ -60,18 +61,18 @@ fn Table.wrong_rows(self) -> List<Int> {
 
 // Returns the list that has the same groups and items, in the same order.
 fn Table.as_list(self) -> Text {
-  var list = ""
+  var text = ""
   for row in 1..@lines.size {
-    for name in @drawn_names(row) { list.add(": {name}\n") }
+    for name in @drawn_names(row) { text.add(": {name}\n") }
   }
 
   for column in @drawn_columns() {
     for row in 1..@lines.size {
-      if @gift(row, column) is some(name) { list.add("{@lines[0][column]}: {name}\n") }
+      if @gift(row, column) is some(name) { text.add("{@lines[0][column]}: {name}\n") }
     }
   }
 
-  list
+  text
 }
 
 fn Table.read(self, separator: Str) -> Catalog {
@@ -119,7 +120,7 @@ test "a sheet is read as the model's list is, or refused at a row that has a mis
     }
 
     expect sample.wrong_rows() == []
-    expect found == catalog.parse(sample.as_list())
+    expect found == list.parse(sample.as_list())
     drawn += 1
   }
 
@@ -132,6 +133,6 @@ test "choosing from a sheet is the same as choosing from its list" (seed: u32) {
     sample = random_table(edit rng)
     whole = Table { ..sample, only: [] }
     if whole.as_list().is_empty() or whole.wrong_rows() != [] { continue }
-    expect sample.read(",") == choice.apply(catalog.parse(whole.as_list()), sample.only)
+    expect sample.read(",") == choice.apply(list.parse(whole.as_list()), sample.only)
   }
 }

@@ -1,6 +1,7 @@
 // Shortens items' labels, for `--shorten`. In "Storage: 10 GB", the label is "Storage".
 import unicode
-import ./catalog { Catalog, Item, is_blank, key_of }
+import ./catalog { Catalog, Item }
+import ./naming { is_blank, key_of }
 
 // The most characters that a label may have. A character is a grapheme cluster that can be seen.
 pub type Limit = Int where 2 <= it <= 1000

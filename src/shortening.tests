@@ -1,4 +1,4 @@
-import ./catalog { parse }
+import ./list { parse }
 import ./samples { characters_with }
 
 test "a name is cut only if it has more characters than the limit" {

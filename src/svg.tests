@@ -1,7 +1,7 @@
 import random
 import unicode
-import ./catalog
 import ./inspection { Member, faults, membership_faults, patch_names }
+import ./list
 import ./picture { Picture, writings }
 import ./placement { Search }
 import ./samples { characters_with, quoted, shuffled_grid }
@@ -34,7 +34,7 @@ fn content_of(members: [Member]) -> Content {
     for group in member.groups { input.add("{quoted(group)}: {quoted(member.name)}\n") }
   }
 
-  Content.of(catalog.parse(input))
+  Content.of(list.parse(input))
 }
 
 // The rules mustn't depend on a good placement, so this takes any.

@@ -1,3 +1,4 @@
+import ./naming { key_of }
 import ./samples { character, characters_with, quoted, range_ends_of }
 
 // Returns each item with the names of its groups, as in "a<X Y>".
@@ -156,6 +157,7 @@ test "any mix of line breaks gives the same items and line numbers" {
   expect summary(input) == ["a<X>", "b<X Y>", "c<>"]
   expect parse(input + "Z d") fails InputError { problem: :missing_colon, line: 7 }
   expect parse(input + "Z: \"d{other}e\"") fails InputError { problem: :unclosed_quote, line: 7 }
+
   expect parse(concat([input, [0xff]])) fails InputError { problem: :not_utf8, line: 7 }
 }
 
