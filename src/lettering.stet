@@ -2,6 +2,7 @@
 import unicode
 import unicode/wrapping
 import ./geometry { Extent, Rect }
+import ./naming { is_invisible }
 
 // All in pixels.
 pub table Style | font_size: Int | line_height: Int | wrap_width: Int | pad_x: Int | pad_y: Int {
@@ -44,7 +45,7 @@ const information_emoji: Char = '\u{2139}'
 // The first letter that can be seen decides.
 fn is_right_to_left(name: Str) -> Bool {
   for c in name.chars {
-    if unicode.is_letter(c) and c != information_emoji and not unicode.is_default_ignorable(c) {
+    if unicode.is_letter(c) and c != information_emoji and not is_invisible(c) {
       return c == tatweel or unicode.script(c) is :hebrew | :arabic
     }
   }

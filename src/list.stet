@@ -10,15 +10,15 @@ import scan
 import unicode
 import ./catalog { Catalog, Item }
 import ./mistakes { InputError, Problem }
-import ./naming { is_blank, is_invisible, look_of, tidy_name }
+import ./naming { is_blank, is_space_or_invisible, key_of, tidy_name }
 import ./syntax
 
 pub fn parse(input: [u8]) -> Catalog {
   // However often a name is listed, and with whatever invisible characters, it's one item or one
   // group.
   claim if succeeds {
-    result.items.all_distinct(item => look_of(item.name))
-      and result.groups.all_distinct(name => look_of(name))
+    result.items.all_distinct(item => key_of(item.name))
+      and result.groups.all_distinct(name => key_of(name))
   }
 
   var reader = Reader {}, line_number = 0
@@ -44,13 +44,13 @@ type Reader {
   items: Map<Text, Member> = Map(),
   heading: Heading? = none,
 }
-  // Each is found by its look, and keeps the spelling that came first.
-  claim every look, group in @groups { look == look_of(group.name) }
-  claim every look, item in @items { look == look_of(item.name) }
+  // Each is found by its key, and keeps the spelling that came first.
+  claim every key, group in @groups { key == key_of(group.name) }
+  claim every key, item in @items { key == key_of(item.name) }
 
 fn Reader.read_line(edit self, bytes: [u8], line_number: Int) {
   line = bytes.utf8() else fail Problem.not_utf8
-  (margin, content) = unicode.split_prefix_where(line, is_invisible)
+  (margin, content) = unicode.split_prefix_where(line, is_space_or_invisible)
   is_indented = margin.chars.any(c => c.is_space())
   if content.is_empty() { return }
   if content.starts_with("#") {
@@ -66,7 +66,7 @@ fn Reader.read_line(edit self, bytes: [u8], line_number: Int) {
 
   while not scanner.is_at_end() {
     name = read_name(edit scanner, ',', is_indented)
-    edit item = @items.get_or_insert(look_of(name), Member { name })
+    edit item = @items.get_or_insert(key_of(name), Member { name })
     if heading is :in_group(id) { item.groups.add(id) }
     _ = scanner.eat(",")
   }
@@ -77,7 +77,7 @@ fn Reader.read_heading(edit self, edit scanner: scan.Scanner, line_number: Int) 
   name = read_name(edit scanner, ':', is_indented: false)
   if not scanner.eat(":") { fail Problem.missing_colon }
   new_group = Group { name, id: @groups.size, first_line: line_number }
-  :in_group(@groups.get_or_insert(look_of(name), new_group).id)
+  :in_group(@groups.get_or_insert(key_of(name), new_group).id)
 }
 
 // Reads as far as `separator` or the end.
@@ -101,7 +101,7 @@ fn read_unquoted(edit scanner: scan.Scanner, separator: Ascii, is_indented: Bool
 
 // Reads past `mark` if it's the next thing that can be seen, and otherwise reads nothing.
 fn eat_first_visible(edit scanner: scan.Scanner, mark: Str) -> Bool {
-  (unseen, rest) = unicode.split_prefix_where(scanner.rest, is_invisible)
+  (unseen, rest) = unicode.split_prefix_where(scanner.rest, is_space_or_invisible)
   rest.starts_with(mark) and scanner.eat(unseen + mark)
 }
 

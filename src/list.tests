@@ -198,7 +198,7 @@ test "no visible character is dropped or changed when a name is read and compare
   for batch in visible_characters(plane * 0x10000, plane * 0x10000 + 0xffff).chunks(64) {
     names = batch.map(c => "{c}a{c}{c} {Int(c)}{c}")
     items = parse("X: " + names.map(name => quoted(name)).join(", ")).items
-    expect items.map(item => look_of(item.name)) == names.map(name => unicode.nfc(name))
+    expect items.map(item => key_of(item.name)) == names.map(name => unicode.nfc(name))
   }
 }
 

@@ -11,9 +11,9 @@ pub data WrongWord { message: Text }
 
 pub fn Marks.of(yes_words: [Text], no_words: [Text]) -> Marks {
   var given = Map<Text, Meaning>()
-  for word in yes_words { given[key_of_word(word, "--yes")] = :yes }
+  for word in yes_words { given[caseless_key_of_word(word, "--yes")] = :yes }
   for word in no_words {
-    if given.get_or_insert(key_of_word(word, "--no"), :no) == :yes {
+    if given.get_or_insert(caseless_key_of_word(word, "--no"), :no) == :yes {
       fail WrongWord { message: "\"{word}\" is given to both --yes and --no" }
     }
   }
@@ -23,7 +23,7 @@ pub fn Marks.of(yes_words: [Text], no_words: [Text]) -> Marks {
 
 pub fn Marks.meaning(self, cell: Str) -> Meaning {
   if naming.is_blank(cell) { return :no }
-  key = key_of(cell)
+  key = caseless_key(cell)
   @given.get(key) else usual_meaning(key)
 }
 
@@ -35,14 +35,14 @@ table usual_meaning(key: Str) -> Meaning {
   else                                         => :value
 }
 
-fn key_of_word(word: Str, option: Str) -> Text {
+fn caseless_key_of_word(word: Str, option: Str) -> Text {
   if naming.is_blank(word) { fail WrongWord { message: "{option}: the word is blank" } }
-  key_of(word)
+  caseless_key(word)
 }
 
-// Case folding only treats equivalent spellings alike once they're decomposed, and a selector
-// between two accents would keep them from being put in order.
-fn key_of(mark: Str) -> Text {
+// Marks are compared as names are, but ignoring case. Case folding only treats equivalent spellings
+// alike once they're decomposed, and a selector between two accents would keep them out of order.
+fn caseless_key(mark: Str) -> Text {
   plain = mark.replace("\u{fe0e}", "").replace("\u{fe0f}", "")
   naming.key_of(unicode.fold_full(unicode.nfd(plain)))
 }

@@ -10,30 +10,30 @@ pub fn tidy_name(text: Str) -> Text {
   name
 }
 
-// Returns what a name is compared by, for text that hasn't been tidied and may not be a valid name.
-pub fn key_of(text: Str) -> Text { look_of(normalized(text)) }
-
 pub fn normalized(text: Str) -> Text { unicode.nfc(unicode.words(text).join(" ")) }
 
-// Returns a name as it's compared, without the invisible characters that pasted text often has.
-pub fn look_of(name: Str) -> Text {
+// Two names are the same if their keys are. A key is the normalized name, without the invisible
+// characters that pasted text often has. `text` needn't be tidy, or a valid name.
+pub fn key_of(text: Str) -> Text {
   // Nothing is left out of a name that has no invisible characters.
-  claim if name.char_list().all(c => not unicode.is_default_ignorable(c)) {
-    result == normalized(name)
+  claim if normalized(text).char_list().all(c => not unicode.is_default_ignorable(c)) {
+    result == normalized(text)
   }
 
-  var look = "", follows_ascii = true
+  name = normalized(text)
+  var key = "", follows_ascii = true
   for c in name.chars {
     invariant if name.char_list().all(other => not unicode.is_default_ignorable(other)) {
-      look.bytes + _rest.bytes == name.bytes
+      key.bytes + _rest.bytes == name.bytes
     }
 
-    if unicode.is_default_ignorable(c) and (follows_ascii or not changes_shape(c)) { continue }
-    look.push_char(c)
+    if is_invisible(c) and (follows_ascii or not changes_shape(c)) { continue }
+    key.push_char(c)
     follows_ascii = c <= '~'
   }
 
-  normalized(look)
+  // Leaving a character out may bring two spaces together, or a letter and its accent.
+  if key == name { key } else { normalized(key) }
 }
 
 // Joiners, variation selectors and tags are invisible, but change the letter or emoji before them.
@@ -43,9 +43,12 @@ fn changes_shape(c: Char) -> Bool {
     | '\u{e0020}'..='\u{e007f}' | '\u{e0100}'..='\u{e01ef}'
 }
 
-pub fn is_invisible(c: Char) -> Bool { c.is_space() or unicode.is_default_ignorable(c) }
+// An invisible character, such as a soft hyphen, takes no room. So a space isn't one.
+pub fn is_invisible(c: Char) -> Bool { unicode.is_default_ignorable(c) }
 
-pub fn is_blank(text: Str) -> Bool { text.chars.all(is_invisible) }
+pub fn is_space_or_invisible(c: Char) -> Bool { c.is_space() or is_invisible(c) }
+
+pub fn is_blank(text: Str) -> Bool { text.chars.all(is_space_or_invisible) }
 
 // Returns true for control characters, and for the two others that XML can't hold.
 fn is_unprintable(c: Char) -> Bool {

@@ -1,7 +1,7 @@
 // Splits a sheet into rows of cells, without looking at what they mean.
 import scan
 import ./mistakes { Problem }
-import ./naming { is_blank, is_invisible, tidy_name }
+import ./naming { is_blank, is_space_or_invisible, tidy_name }
 import ./syntax
 
 // `number` is the one that the spreadsheet shows.
@@ -80,7 +80,7 @@ fn read_row(edit scanner: scan.Scanner, edit separator: Char?) -> List<Text> {
 }
 
 fn read_cell(edit scanner: scan.Scanner, separator: Char?) -> Text {
-  margin = scanner.eat_chars_while(c => is_invisible(c) and not ends_cell(c, separator))
+  margin = scanner.eat_chars_while(c => is_space_or_invisible(c) and not ends_cell(c, separator))
   if not scanner.eat("\"") { return margin + read_unquoted(edit scanner, separator) }
   text = syntax.read_quoted(edit scanner)
   if not is_blank(read_unquoted(edit scanner, separator)) { fail Problem.after_quote }

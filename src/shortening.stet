@@ -1,7 +1,7 @@
 // Shortens items' labels, for `--shorten`. In "Storage: 10 GB", the label is "Storage".
 import unicode
 import ./catalog { Catalog, Item }
-import ./naming { is_blank, key_of }
+import ./naming { is_blank, is_invisible, key_of }
 
 // The most characters that a label may have. A character is a grapheme cluster that can be seen.
 pub type Limit = Int where 2 <= it <= 1000
@@ -212,7 +212,7 @@ fn label_of(name: Str) -> Str {
 
   for at, byte in name.bytes {
     if byte != ':' { continue }
-    (_, rest) = unicode.split_prefix_where(name[at + 1..], unicode.is_default_ignorable)
+    (_, rest) = unicode.split_prefix_where(name[at + 1..], is_invisible)
     if rest.starts_with(" ") { return name[..at] }
   }
 
