@@ -96,6 +96,8 @@ pub fn apply(take whole: Catalog, names: [Text]) -> Catalog {
     every item in result.items { is_in_a_group(item, result.groups.size) }
   }
 
+  claim if succeeds and whole.has_distinct_items() { result.has_distinct_items() }
+
   choice = Choice.of(whole.groups, names)
   proof positions_give_names(whole.groups, names, whole.groups.size)
   groups = choice.groups.map(group => whole.groups[group])

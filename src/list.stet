@@ -17,8 +17,7 @@ pub fn parse(input: [u8]) -> Catalog {
   // However often a name is listed, and with whatever invisible characters, it's one item or one
   // group.
   claim if succeeds {
-    result.items.all_distinct(item => key_of(item.name))
-      and result.groups.all_distinct(name => key_of(name))
+    result.has_distinct_items() and result.groups.all_distinct(name => key_of(name))
   }
 
   var reader = Reader {}, line_number = 0

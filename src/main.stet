@@ -75,6 +75,8 @@ fn read_marks(options: Options) -> Marks {
 }
 
 fn read_catalog(input: [u8], marks: Marks, options: Options) -> Catalog {
+  claim if succeeds { result.has_distinct_items() }
+
   {
     if options.sheet { return sheet.parse(input, marks, options.only) }
     choice.apply(list.parse(input), options.only)

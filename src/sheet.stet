@@ -15,8 +15,7 @@ import ./rows { Mistake, Row }
 pub fn parse(input: [u8], marks: Marks, only: [Text]) -> Catalog {
   // No two items have the same name, and no two groups do.
   claim if succeeds {
-    result.items.all_distinct(item => key_of(item.name))
-      and result.groups.all_distinct(name => key_of(name))
+    result.has_distinct_items() and result.groups.all_distinct(name => key_of(name))
   }
 
   all_rows = rows.split(input)

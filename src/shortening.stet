@@ -47,9 +47,7 @@ pub fn apply(take listed: Catalog, limit: Limit) -> Catalog {
   }
 
   // Two names are never drawn as one.
-  claim if listed.items.all_distinct(item => key_of(item.name)) {
-    result.items.all_distinct(item => key_of(item.name))
-  }
+  claim if listed.has_distinct_items() { result.has_distinct_items() }
 
   candidates = candidates_of(listed.items, limit)
   spared = spared_labels(candidates)
