@@ -9,7 +9,7 @@ import bitset { BitSet }
 import scan
 import unicode
 import ./catalog { Catalog, Item }
-import ./mistakes { InputError, Problem }
+import ./mistakes { Mistake, Problem }
 import ./naming { is_blank, is_space_or_invisible, key_of, tidy_name }
 import ./syntax
 
@@ -24,7 +24,7 @@ pub fn parse(input: [u8]) -> Catalog {
   for line in syntax.with_line_feeds(input).split('\n') {
     line_number += 1
     reader.read_line(line, line_number) catch problem {
-      fail InputError { problem, line: line_number }
+      fail Mistake { problem, place: :line(line_number) }
     }
   }
 
@@ -109,11 +109,11 @@ fn Reader.finish(self) -> Catalog {
   for _, item in @items { used.add_all(item.groups) }
   for _, group in @groups {
     if not used.has(group.id) {
-      fail InputError { problem: :empty_group, line: group.first_line }
+      fail Mistake { problem: :empty_group, place: :line(group.first_line) }
     }
   }
 
-  if @items.is_empty() { fail InputError { problem: :no_items } }
+  if @items.is_empty() { fail Mistake { problem: :no_items, place: :whole_input } }
   Catalog {
     groups: @groups.map((_, group) => group.name),
     items: @items.map((_, item) => Item { name: item.name, groups: item.groups.list() }),

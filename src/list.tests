@@ -37,9 +37,9 @@ test "no white space before a group's line gives its items to the group above" {
   line = each("Y: b", "Y:", ": b", "Y, Z: b", `5" Y: b`, `Y: "b"`, `"Y": b`, `"Y: 1", Z: b`)
   for space in " \t\u{a0}\u{1680}\u{2000}\u{200a}\u{202f}\u{205f}\u{3000}".chars {
     for indent in ["{space}", "{space}{space}", "\u{feff}{space}", "{space}\u{200b}"] {
-      expect parse("X: a\n{indent}{line}\n  c") fails InputError {
+      expect parse("X: a\n{indent}{line}\n  c") fails Mistake {
         problem: :indented_colon,
-        line: 2,
+        place: :line(2),
       }
     }
   }
@@ -68,7 +68,7 @@ test "an item with a colon needs quotation marks only if its line is indented" (
     input.add(line.items.map(item => item.written()).join(", ") + "\n")
     if line.is_indented
         and line.items.any(item => item.sample != :no_colon and not item.is_quoted) {
-      expect parse(input) fails InputError { line: some(number), .. } and number == index + 3
+      expect parse(input) fails Mistake { place: :line(number), .. } and number == index + 3
       return
     }
 
@@ -126,7 +126,7 @@ test "only items that would go on with a comment's colon are refused" (kinds: Li
     }
 
     if kind is :indented | :tabbed and heading == :colon_comment {
-      expect parse(input) fails InputError { line: some(number), .. } and number == at + 2
+      expect parse(input) fails Mistake { place: :line(number), .. } and number == at + 2
       return
     }
 
@@ -155,10 +155,13 @@ test "any mix of line breaks gives the same items and line numbers" {
   (one, other) = (each(mandatory_breaks), each(mandatory_breaks))
   input = "# plans{one}X: a{other}  b,{one}{one}Y: \"b\"{other}: c{one}"
   expect summary(input) == ["a<X>", "b<X Y>", "c<>"]
-  expect parse(input + "Z d") fails InputError { problem: :missing_colon, line: 7 }
-  expect parse(input + "Z: \"d{other}e\"") fails InputError { problem: :unclosed_quote, line: 7 }
+  expect parse(input + "Z d") fails Mistake { problem: :missing_colon, place: :line(7) }
+  expect parse(input + "Z: \"d{other}e\"") fails Mistake {
+    problem: :unclosed_quote,
+    place: :line(7),
+  }
 
-  expect parse(concat([input, [0xff]])) fails InputError { problem: :not_utf8, line: 7 }
+  expect parse(concat([input, [0xff]])) fails Mistake { problem: :not_utf8, place: :line(7) }
 }
 
 test "quotation marks protect commas, colons and each other" {
@@ -216,9 +219,9 @@ test "one more character, anywhere in a name, makes another group and another it
 }
 
 test "a name that would show nothing is blank, but a joiner inside a name is kept" {
-  expect parse("X: \u{200b}") fails InputError { problem: :blank_name, line: 1 }
-  expect parse("\"\u{ad} \u{2060}\": a") fails InputError { problem: :blank_name, line: 1 }
-  expect parse("\u{ad} \u{2060}: a") fails InputError { problem: :no_group_above, line: 1 }
+  expect parse("X: \u{200b}") fails Mistake { problem: :blank_name, place: :line(1) }
+  expect parse("\"\u{ad} \u{2060}\": a") fails Mistake { problem: :blank_name, place: :line(1) }
+  expect parse("\u{ad} \u{2060}: a") fails Mistake { problem: :no_group_above, place: :line(1) }
   expect summary("X: a\u{200d}b") == ["a\u{200d}b<X>"]
 }
 
@@ -279,15 +282,15 @@ test "a name is drawn as it was first spelled, with any marks that set its direc
 }
 
 test "a mistake is reported with its line" {
-  expect parse("X: a\nY b") fails InputError { problem: :missing_colon, line: 2 }
-  expect parse("  a") fails InputError { problem: :no_group_above, line: 1 }
-  expect parse("X: \"a") fails InputError { problem: :unclosed_quote, line: 1 }
-  expect parse("X: \"a\" b") fails InputError { problem: :after_quote, line: 1 }
-  expect parse("X: a,, b") fails InputError { problem: :blank_name, line: 1 }
-  expect parse("X: a\u{1b}") fails InputError { problem: :unprintable, line: 1 }
-  expect parse("X: a\n\nY:\nZ: a") fails InputError { problem: :empty_group, line: 3 }
-  expect parse(concat(["X: a\n", [0xff]])) fails InputError { problem: :not_utf8, line: 2 }
-  expect parse("# nothing\n") fails InputError { problem: :no_items, line: none }
+  expect parse("X: a\nY b") fails Mistake { problem: :missing_colon, place: :line(2) }
+  expect parse("  a") fails Mistake { problem: :no_group_above, place: :line(1) }
+  expect parse("X: \"a") fails Mistake { problem: :unclosed_quote, place: :line(1) }
+  expect parse("X: \"a\" b") fails Mistake { problem: :after_quote, place: :line(1) }
+  expect parse("X: a,, b") fails Mistake { problem: :blank_name, place: :line(1) }
+  expect parse("X: a\u{1b}") fails Mistake { problem: :unprintable, place: :line(1) }
+  expect parse("X: a\n\nY:\nZ: a") fails Mistake { problem: :empty_group, place: :line(3) }
+  expect parse(concat(["X: a\n", [0xff]])) fails Mistake { problem: :not_utf8, place: :line(2) }
+  expect parse("# nothing\n") fails Mistake { problem: :no_items, place: :whole_input }
 }
 
 test "damaged input is read or refused, and never crashes" (position: u8, new_byte: u8?) {

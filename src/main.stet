@@ -8,10 +8,9 @@ import ./choice
 import ./content { Content }
 import ./list
 import ./marks { Marks }
-import ./mistakes { InputError }
+import ./mistakes { Mistake }
 import ./naming { tidy_name }
 import ./placement { Search }
-import ./rows
 import ./sheet
 import ./shortening { Limit }
 import ./svg
@@ -62,7 +61,7 @@ fn read_input(options: Options) -> List<u8> {
 
 fn read_title(options: Options) -> Text? {
   tidy_name(try options.title) catch problem {
-    fail Failure.cannot_start("--title: {problem.message}")
+    fail Failure.cannot_start("--title: {problem.message()}")
   }
 }
 
@@ -82,8 +81,7 @@ fn read_catalog(input: [u8], marks: Marks, options: Options) -> Catalog {
     choice.apply(list.parse(input), options.only)
   } catch e {
     fail match e {
-      InputError(mistake) => Failure.bad_input(mistake.message())
-      rows.Mistake(mistake) => Failure.bad_input(mistake.message())
+      Mistake(mistake) => Failure.bad_input(mistake.message())
       choice.UnknownGroup(unknown) => Failure.cannot_start("--only: {unknown.message()}")
     }
   }

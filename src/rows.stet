@@ -1,35 +1,29 @@
 // Splits a sheet into rows of cells, without looking at what they mean.
 import scan
-import ./mistakes { Problem }
-import ./naming { is_blank, is_space_or_invisible, tidy_name }
+import ./mistakes { Mistake, Problem }
+import ./naming { is_blank, is_space_or_invisible }
 import ./syntax
 
 // `number` is the one that the spreadsheet shows.
 pub data Row { number: Int, cells: List<Text> }
-
-pub data Mistake { row: Int, reason: Text }
-
-pub fn Mistake.message(self) -> Text { "row {@row}: {@reason}" }
 
 // Leaves out blank rows and wholly blank columns. The rows that are left are equally long.
 pub fn split(input: [u8]) -> List<Row> {
   text = decode(input)
 
   // UTF-16 starts like this, and would split in the wrong places.
-  if text.starts_with("{undecoded}") { fail Mistake { row: 1, reason: Problem.not_utf8.message } }
+  if text.starts_with("{undecoded}") { fail Mistake { problem: :not_utf8, place: :row(1) } }
 
   var scanner = scan.new(text), separator: Char? = none, rows = List<Row>(), number = 0
   while not scanner.is_at_end() {
     number += 1
     cells = read_row(edit scanner, edit separator) catch problem {
-      fail Mistake { row: number, reason: problem.message }
+      fail Mistake { problem, place: :row(number) }
     }
 
     if cells.all(cell => is_blank(cell)) { continue }
     if rows.first() is some(first) and first.cells.size != cells.size {
-      reason =
-        "this row has {cells.size.with_noun("cell", "cells")}, but the first has {first.cells.size}"
-      fail Mistake { row: number, reason }
+      fail Mistake { problem: :uneven_row(cells.size, first.cells.size), place: :row(number) }
     }
 
     rows.push(Row { number, cells })
@@ -41,6 +35,8 @@ pub fn split(input: [u8]) -> List<Row> {
 // This stands for bytes that aren't UTF-8, which do no harm in a cell that isn't used. It's not a
 // character, and no name may hold it.
 const undecoded: Char = '\u{ffff}'
+
+pub fn has_undecoded_bytes(cell: Str) -> Bool { cell.chars.has(undecoded) }
 
 // `utf8_lossy` won't do, since its U+FFFD can't be told from one that was in the input.
 fn decode(input: [u8]) -> Text {
@@ -55,16 +51,6 @@ fn decode(input: [u8]) -> Text {
   }
 
   text
-}
-
-// Returns a cell's text as it's drawn, if it's a valid name.
-pub fn Row.name_at(self, column: Size) -> Text {
-  cell = @cells[column]
-  if cell.chars.has(undecoded) {
-    fail Mistake { row: @number, reason: Problem.not_utf8.message }
-  }
-
-  tidy_name(cell) catch problem { fail Mistake { row: @number, reason: problem.message } }
 }
 
 // `separator` is none until the first one is met.

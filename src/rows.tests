@@ -33,7 +33,6 @@ test "rows are counted at any line break, apart from a quoted one" {
   end = each("\n", "\r\n", "\r", "\u{b}", "\u{c}", "\u{85}", "\u{2028}", "\u{2029}")
   input = "a,b{end}\"c{end}d\",e{end}{end}f,g{end}"
   expect summary(input) == ["1 a|b", "2 c\nd|e", "4 f|g"]
-  expect split(input)[1].name_at(0) == "c d"
   expect refusal(input + "h") == "row 5: this row has 1 cell, but the first has 2"
 }
 
@@ -45,11 +44,10 @@ test "a row that doesn't split like the first is refused" {
     == "row 2: there's more text after a closing quotation mark"
 }
 
-test "bytes that aren't UTF-8 are refused in a name, and so is UTF-16" {
+test "bytes that aren't UTF-8 mark their cell, and UTF-16 is refused" {
   row = split(concat(["a,b\nc,Jos", [0xe9]]))[1]
-  expect row.name_at(0) == "c"
-  expect row.name_at(1) fails Mistake { row: 2, reason: "this isn't UTF-8 text" }
-  expect split("\u{fffd}")[0].name_at(0) == "\u{fffd}"
+  expect row.cells[0] == "c" and row.cells.map(cell => has_undecoded_bytes(cell)) == [false, true]
+  expect not has_undecoded_bytes(split("\u{fffd}")[0].cells[0])
   expect refusal([0xff, 0xfe, 'a', 0, '\n', 0]) == "row 1: this isn't UTF-8 text"
 }
 

@@ -7,9 +7,9 @@ import bitset { BitSet }
 import ./catalog { Catalog, Item }
 import ./choice { Choice }
 import ./marks { Marks }
-import ./mistakes { InputError }
-import ./naming { is_blank, key_of, normalized }
-import ./rows { Mistake, Row }
+import ./mistakes { Mistake, Problem }
+import ./naming { is_blank, key_of, normalized, tidy_name }
+import ./rows { Row }
 
 // `only` names the groups to draw, or is empty to draw everything.
 pub fn parse(input: [u8], marks: Marks, only: [Text]) -> Catalog {
@@ -19,20 +19,26 @@ pub fn parse(input: [u8], marks: Marks, only: [Text]) -> Catalog {
   }
 
   all_rows = rows.split(input)
-  header = all_rows.first() else fail InputError { problem: :no_items }
+  header = all_rows.first() else fail Mistake { problem: :no_items, place: :whole_input }
   body = all_rows[1..]
   choice = Choice.of(header.cells[1..], only)
-  groups = read_groups(header, body, choice)
+  groups = read_groups(header, body, choice) catch problem {
+    fail Mistake { problem, place: :row(header.number) }
+  }
 
   var items = List<Item>(), first_rows = Map<Text, Int>(), used = BitSet.new()
   for row in body {
-    for item in read_items(row, header, choice, marks) {
+    drawn = read_items(row, header, choice, marks) catch problem {
+      fail Mistake { problem, place: :row(row.number) }
+    }
+
+    for item in drawn {
       invariant items.all_distinct(other => key_of(other.name))
       invariant every other in items { first_rows.has(key_of(other.name)) }
 
       key = key_of(item.name)
       if first_rows.get(key) is some(first) {
-        fail Mistake { row: row.number, reason: "\"{item.name}\" is also drawn by row {first}" }
+        fail Mistake { problem: :repeated_item(item.name, first), place: :row(row.number) }
       }
 
       first_rows[key] = row.number
@@ -43,11 +49,11 @@ pub fn parse(input: [u8], marks: Marks, only: [Text]) -> Catalog {
 
   for group, name in groups {
     if not used.has(group) {
-      fail Mistake { row: header.number, reason: "the group \"{name}\" has no items" }
+      fail Mistake { problem: :empty_column(name), place: :row(header.number) }
     }
   }
 
-  if items.is_empty() { fail InputError { problem: :no_items } }
+  if items.is_empty() { fail Mistake { problem: :no_items, place: :whole_input } }
   Catalog { groups, items }
 }
 
@@ -62,15 +68,11 @@ fn read_groups(header: Row, body: [Row], choice: Choice) -> List<Text> {
     column = column_of(group)
     if is_blank(header.cells[column])
         and body.first_where(row => not is_blank(row.cells[column])) is some(filled) {
-      reason = "a column has no name, but has content in row {filled.number}"
-      fail Mistake { row: header.number, reason }
+      fail Problem.unnamed_column(filled.number)
     }
 
-    name = header.name_at(column)
-    if not keys.add(key_of(name)) {
-      fail Mistake { row: header.number, reason: "two groups are named \"{name}\"" }
-    }
-
+    name = read_name(header.cells[column])
+    if not keys.add(key_of(name)) { fail Problem.repeated_group(name) }
     names.push(name)
   }
 
@@ -79,32 +81,38 @@ fn read_groups(header: Row, body: [Row], choice: Choice) -> List<Text> {
 
 // Only what's drawn is checked.
 fn read_items(row: Row, header: Row, choice: Choice, marks: Marks) -> List<Item> {
-  for group in choice.groups { check_cell(row, header, column_of(group), marks) }
-  items = choice.narrow(items_in(normalized(row.cells[0]), row.cells[1..], marks))
-  if not items.is_empty() { check_name(row) }
+  for group in choice.groups {
+    column = column_of(group)
+    check_cell(row.cells[column], header.cells[column], marks)
+  }
+
+  feature = row.cells[0]
+  items = choice.narrow(items_in(normalized(feature), row.cells[1..], marks))
+  if not items.is_empty() {
+    if is_blank(feature) { fail Problem.unnamed_row }
+    check_name(feature)
+  }
+
   items
 }
 
-fn check_cell(row: Row, header: Row, column: Size, marks: Marks) {
-  match marks.meaning(row.cells[column]) {
+fn check_cell(cell: Str, group: Str, marks: Marks) {
+  match marks.meaning(cell) {
     :yes | :no => {}
-    :value => _ = row.name_at(column)
-    :unclear => {
-      (mark, group) = (row.name_at(column), header.name_at(column))
-      reason =
-        "{mark} under \"{group}\" may mean yes or no: say which with --yes {mark} or --no {mark}"
-      fail Mistake { row: row.number, reason }
-    }
+    :value => check_name(cell)
+    :unclear => fail Problem.unclear_mark(read_name(cell), read_name(group))
   }
 }
 
-fn check_name(row: Row) {
-  if is_blank(row.cells[0]) {
-    fail Mistake { row: row.number, reason: "this row has content but no name" }
-  }
-
-  _ = row.name_at(0)
+// Returns a cell's text as it's drawn, if it's a valid name.
+fn read_name(cell: Str) -> Text {
+  if rows.has_undecoded_bytes(cell) { fail Problem.not_utf8 }
+  tidy_name(cell)
 }
+
+// Only the refusal is wanted here. `items_in` spells the items itself, since it also has to spell
+// those that aren't drawn, which mustn't be refused.
+fn check_name(cell: Str) { _ = read_name(cell) }
 
 // `cells` has one for each group. Those that aren't drawn are here too, so that a choice can't
 // change the order or the spelling of the items.

@@ -58,8 +58,21 @@ test "a mistake in a row is reported with that row" {
     == `row 2: × under "B" may mean yes or no: say which with --yes × or --no ×`
 }
 
+test "a quoted line break in a name counts as a space" {
+  end = each("\n", "\r\n", "\r", "\u{b}", "\u{c}", "\u{85}", "\u{2028}", "\u{2029}")
+  expect read("F,\"A{end}B\"{end}\"c{end}d\",y") == list.parse("A B: c d")
+}
+
+test "bytes that aren't UTF-8 are refused in a name, but U+FFFD isn't" {
+  expect refusal(concat(["a,b\nc,Jos", [0xe9]])) == "row 2: this isn't UTF-8 text"
+  expect read("\u{fffd},\u{fffd}\n\u{fffd},y") == list.parse("\u{fffd}: \u{fffd}")
+}
+
 test "a sheet with nothing to draw is refused" {
-  expect read(each("", ",,\n", "Feature\n")) fails InputError { problem: :no_items, line: none }
+  expect read(each("", ",,\n", "Feature\n")) fails Mistake {
+    problem: :no_items,
+    place: :whole_input,
+  }
 }
 
 test "the names and content of the columns that aren't chosen can't cause a refusal" {

@@ -4,7 +4,7 @@ import ./catalog { Catalog }
 import ./choice
 import ./list
 import ./marks { Marks }
-import ./rows
+import ./mistakes { Mistake }
 import ./sheet
 
 // `lines` has a first row, and a name in each row's first cell. All are plain ASCII.
@@ -113,8 +113,8 @@ test "a sheet is read as the model's list is, or refused at a row that has a mis
   for _ in 0..200 {
     sample = random_table(edit rng)
     if sample.as_list().is_empty() { continue }
-    found = sample.read(pick([",", ";", "\t"], edit rng)) catch rows.Mistake(mistake) {
-      expect sample.wrong_rows().has(mistake.row)
+    found = sample.read(pick([",", ";", "\t"], edit rng)) catch Mistake(mistake) {
+      expect mistake.place is :row(number) and sample.wrong_rows().has(number)
       refused += 1
       continue
     }
