@@ -6,13 +6,14 @@ import system
 import ./catalog { Catalog }
 import ./choice
 import ./content { Content }
+import ./labels { Limit }
 import ./list
 import ./marks { Marks }
 import ./mistakes { Mistake }
 import ./naming { tidy_name }
 import ./placement { Search }
 import ./sheet
-import ./shortening { Limit }
+import ./shortening
 import ./svg
 
 // Draws named items as an SVG picture, with a rounded outline around each group.

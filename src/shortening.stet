@@ -1,10 +1,7 @@
-// Shortens items' labels, for `--shorten`. In "Storage: 10 GB", the label is "Storage".
-import unicode
+// Decides which items' labels are cut, for `--shorten`, and which stay whole.
 import ./catalog { Catalog, Item }
-import ./naming { is_blank, is_invisible, key_of }
-
-// The most characters that a label may have. A character is a grapheme cluster that can be seen.
-pub type Limit = Int where 2 <= it <= 1000
+import ./labels { Limit, cut, label_of, positions_in_label }
+import ./naming { key_of }
 
 // A label stays whole, in all of its items, if cutting it would mislead.
 pub fn apply(take listed: Catalog, limit: Limit) -> Catalog {
@@ -23,7 +20,7 @@ pub fn apply(take listed: Catalog, limit: Limit) -> Catalog {
 
   // A label that's short enough is drawn whole.
   claim every index, item in listed.items {
-    if counted_in_label(item.name).size <= limit { result.items[index].name == item.name }
+    if positions_in_label(item.name).size <= limit { result.items[index].name == item.name }
   }
 
   // Every other is cut, unless one of its items clashes with another item.
@@ -126,7 +123,7 @@ fn label_key(name: Str) -> Text { key_of(label_of(name)) }
 // A non-joiner, which is common inside Persian words, shows nothing once the next letter is gone.
 fn reading_of(key: Str) -> Text { key.replace("\u{200c}…", "…") }
 
-// Two spellings of one label can be cut differently, if an invisible character splits a cluster.
+// Two spellings of one label can be cut differently, if an invisible character splits a grapheme.
 spec fn clashes(one: Readings, other: Readings) -> Bool {
   if one.key == other.key { return one.short != other.short }
   one.short == other.whole or one.short == other.short
@@ -202,79 +199,3 @@ fn add_owner(edit owners: Map<Text, Text?>, reading: Text, key: Text) {
 spec fn is_held(owners: Map<Text, Text?>, reading: Text, key: Text) -> Bool {
   owners.has(reading) and (owners[reading] is none or owners[reading] == key)
 }
-
-// Returns the name up to the first colon that a space follows, ignoring invisible characters.
-fn label_of(name: Str) -> Str {
-  claim result.size <= name.size and result.bytes == name.bytes[..result.size]
-  claim every at in 0..result.size { not name.bytes[at..].starts_with(": ") }
-
-  for at, byte in name.bytes {
-    if byte != ':' { continue }
-    (_, rest) = unicode.split_prefix_where(name[at + 1..], is_invisible)
-    if rest.starts_with(" ") { return name[..at] }
-  }
-
-  name
-}
-
-// Returns the whole name, with its label cut if that's too long.
-fn cut(name: Str, limit: Limit) -> Text {
-  claim every at in 0..name.size {
-    if name.bytes[at..].starts_with(": ") { result.ends_with(name.bytes[at..]) }
-  }
-
-  claim if counted_in_label(name).size <= limit { result == name }
-
-  // What's kept of a long label is a number of whole characters.
-  claim if counted_in_label(name).size > limit {
-    any last in counted_in_label(name)[..limit - 1].last_items(2) {
-      result == unicode.first_graphemes(name, last + 1) + "…" + name[label_of(name).size..]
-    }
-  }
-
-  places = counted_in_label(name)
-  if places.size <= limit { return name }
-
-  // Neither the first character nor two in a row are spaces.
-  is_space = is_blank(clusters_of(name)[places[limit - 2]])
-  last = places[if is_space { limit - 3 } else { limit - 2 }]
-  unicode.first_graphemes(name, last + 1) + "…" + name[label_of(name).size..]
-}
-
-// A space before the colon can be seen, so the label is counted as a part of its name.
-fn counted_in_label(name: Str) -> List<Size> {
-  end = unicode.grapheme_count(label_of(name))
-  counted(name).filter(at => at < end)
-}
-
-// Returns the position of each grapheme cluster that counts as a character. Invisible ones can hide
-// spaces from tidying, so a run of spaces counts once, and not at all at either end.
-fn counted(name: Str) -> List<Size> {
-  // Each cluster that shows something counts, once and in order. Any other that counts is a space.
-  claim every at, cluster in clusters_of(name) { is_blank(cluster) or result.has(at) }
-  claim every at in result {
-    at < clusters_of(name).size and takes_room(clusters_of(name)[at])
-  }
-
-  claim every index in 1..result.size { result[index - 1] < result[index] }
-
-  clusters = clusters_of(name)
-  var places = List<Size>(), space: Size? = none
-  for at, cluster in clusters {
-    invariant every place in places { place < (space else at) and takes_room(clusters[place]) }
-    invariant if space is some(place) { place < at and takes_room(clusters[place]) }
-
-    if not is_blank(cluster) {
-      if space.take() is some(before) { places.push(before) }
-      places.push(at)
-    } else if cluster.has(' ') and not places.is_empty() {
-      space = at
-    }
-  }
-
-  places
-}
-
-spec fn takes_room(cluster: Str) -> Bool { not is_blank(cluster) or cluster.has(' ') }
-
-fn clusters_of(name: Str) -> List<Str> { unicode.graphemes(name).list() }
