@@ -30,15 +30,15 @@ pub fn apply(take listed: Catalog, limit: Limit) -> Catalog {
 
   claim every index, item in listed.items {
     result.items[index].name == cut(item.name, limit)
-      or has_clash(candidates_of(listed.items, limit), label_key(item.name))
+      or has_clash(candidates_of(listed.items, limit), label_key_of(item.name))
   }
 
   // If a label is cut, exactly the items that have that label are drawn with it.
   claim every index, item in listed.items {
     every other, drawn in result.items {
       if result.items[index].name != item.name {
-        (reading_of(label_key(drawn.name)) == reading_of(label_key(result.items[index].name)))
-          == (label_key(listed.items[other].name) == label_key(item.name))
+        (reading_of(label_key_of(drawn.name)) == reading_of(label_key_of(result.items[index].name)))
+          == (label_key_of(listed.items[other].name) == label_key_of(item.name))
       }
     }
   }
@@ -52,150 +52,138 @@ pub fn apply(take listed: Catalog, limit: Limit) -> Catalog {
   for index, item in listed.items {
     invariant every earlier, drawn in items {
       drawn.name
-        == if spared.has(candidates[earlier].label.key) {
+        == if spared.has(candidates[earlier].label_key) {
           listed.items[earlier].name
         } else {
-          candidates[earlier].short
+          candidates[earlier].cut_name
         }
     }
 
     candidate = candidates[index]
-    name = if spared.has(candidate.label.key) { item.name } else { candidate.short }
+    name = if spared.has(candidate.label_key) { item.name } else { candidate.cut_name }
     items.push(Item { name, groups: item.groups })
   }
 
   Catalog { groups: listed.groups, items }
 }
 
-// `short` is the name that an item would get, if its label isn't spared.
-data Candidate { short: Text, label: Readings, name: Readings }
-
-// `key` says which label or name this is. The others say how it reads when it's whole, and cut.
-data Readings { key: Text, whole: Text, short: Text }
+// `cut_name` is drawn, unless the item's label is spared. The rest are only compared.
+data Candidate {
+  cut_name: Text,
+  name_key: Text,
+  cut_name_key: Text,
+  label_key: Text,
+  label_reading: Text,
+  cut_label_reading: Text,
+}
 
 fn candidates_of(items: [Item], limit: Limit) -> List<Candidate> {
   items.map(item => {
-    short = cut(item.name, limit)
-    (label, name) = (label_key(item.name), key_of(item.name))
+    cut_name = cut(item.name, limit)
+    label_key = label_key_of(item.name)
     Candidate {
-      short,
-      label: Readings { key: label, whole: reading_of(label), short: reading_of(label_key(short)) },
-      name: Readings { key: name, whole: name, short: key_of(short) },
+      cut_name,
+      name_key: key_of(item.name),
+      cut_name_key: key_of(cut_name),
+      label_key,
+      label_reading: reading_of(label_key),
+      cut_label_reading: reading_of(label_key_of(cut_name)),
     }
   })
 }
 
-// Names can clash even where their labels don't, as "Storage: 1" and "Storage : 1" do.
+// Labels are compared as names are.
+fn label_key_of(name: Str) -> Text { key_of(label_of(name)) }
+
+// Labels with different keys can still read alike. A non-joiner, which is common inside Persian
+// words, shows nothing once the next letter is gone.
+fn reading_of(key: Str) -> Text { key.replace("\u{200c}…", "…") }
+
+spec fn has_clash(candidates: [Candidate], label_key: Text) -> Bool {
+  any one in candidates {
+    one.label_key == label_key and any other in candidates { clashes(one, other) }
+  }
+}
+
+// Returns true if `other` is a reason to spare the label of `one`.
+spec fn clashes(one: Candidate, other: Candidate) -> Bool {
+  reads_like(one, other) or is_cut_differently(one, other) or merges_with(one, other)
+}
+
+// Once it's cut, the label would read like a different one, whole or cut.
+spec fn reads_like(one: Candidate, other: Candidate) -> Bool {
+  one.label_key != other.label_key
+    and (one.cut_label_reading == other.label_reading
+      or one.cut_label_reading == other.cut_label_reading)
+}
+
+// Two spellings of one label can be cut differently, if an invisible character splits a grapheme.
+spec fn is_cut_differently(one: Candidate, other: Candidate) -> Bool {
+  one.label_key == other.label_key and one.cut_label_reading != other.cut_label_reading
+}
+
+// Two names can become one even if they have the same label, as "Storage: 1" and "Storage : 1" do.
+spec fn merges_with(one: Candidate, other: Candidate) -> Bool {
+  one.name_key != other.name_key
+    and (one.cut_name_key == other.name_key or one.cut_name_key == other.cut_name_key)
+}
+
+// Returns the keys of the labels that have a clash, without trying every two items.
 fn spared_labels(candidates: [Candidate]) -> Set<Text> {
   claim every one in candidates {
     every other in candidates {
-      if clashes(one.label, other.label) or clashes(one.name, other.name) {
-        result.has(one.label.key)
-      }
+      if clashes(one, other) { result.has(one.label_key) }
     }
   }
 
-  claim every label in result { has_clash(candidates, label) }
+  claim every label_key in result { has_clash(candidates, label_key) }
 
-  var spared = clashing_keys(candidates.map(one => one.label))
-  spec clashing_labels = spared
-  clashing_names = clashing_keys(candidates.map(one => one.name))
+  readings_of_several_labels = ambiguous(
+    candidates.map(one => (one.label_reading, one.label_key))
+      + candidates.map(one => (one.cut_label_reading, one.label_key))
+  )
+  labels_with_several_cuts =
+    ambiguous(candidates.map(one => (one.label_key, one.cut_label_reading)))
+  keys_of_several_names = ambiguous(
+    candidates.map(one => (one.name_key, one.name_key))
+      + candidates.map(one => (one.cut_name_key, one.name_key))
+  )
+
+  var spared = Set<Text>()
   for one in candidates {
-    invariant every key in clashing_labels { spared.has(key) }
-
-    if clashing_names.has(one.name.key) { spared.add(one.label.key) }
+    if readings_of_several_labels.has(one.cut_label_reading)
+        or labels_with_several_cuts.has(one.label_key)
+        or keys_of_several_names.has(one.cut_name_key) {
+      spared.add(one.label_key)
+    }
   }
 
   spared
 }
 
-spec fn has_clash(candidates: [Candidate], label: Text) -> Bool {
-  any one in candidates {
-    one.label.key == label and any other in candidates {
-      clashes(one.label, other.label) or clashes(one.name, other.name)
-    }
-  }
-}
-
-// Labels are compared as names are.
-fn label_key(name: Str) -> Text { key_of(label_of(name)) }
-
-// A non-joiner, which is common inside Persian words, shows nothing once the next letter is gone.
-fn reading_of(key: Str) -> Text { key.replace("\u{200c}…", "…") }
-
-// Two spellings of one label can be cut differently, if an invisible character splits a grapheme.
-spec fn clashes(one: Readings, other: Readings) -> Bool {
-  if one.key == other.key { return one.short != other.short }
-  one.short == other.whole or one.short == other.short
-}
-
-fn clashing_keys(all: [Readings]) -> Set<Text> {
-  claim every one in all {
-    every other in all {
-      if clashes(one, other) { result.has(one.key) }
-    }
+// Returns each left side that's paired with more than one different right side.
+fn ambiguous(pairs: [(Str, Str)]) -> Set<Text> {
+  claim every one in pairs {
+    result.has(one.0) == any other in pairs { other.0 == one.0 and other.1 != one.1 }
   }
 
-  claim every key in result {
-    any one in all {
-      one.key == key and any other in all { clashes(one, other) }
-    }
-  }
-
-  owners = owners_of_readings(all)
-  var keys = Set<Text>(), first_cuts = Map<Text, Text>()
-  for index, one in all {
-    invariant every key, short in first_cuts {
-      any first in all { first.key == key and first.short == short }
+  var first_rights = Map<Text, Text>(), found = Set<Text>()
+  for index, (left, right) in pairs {
+    invariant every key, value in first_rights {
+      any first in pairs { first.0 == key and first.1 == value }
     }
 
-    invariant every earlier in all[..index] {
-      first_cuts.has(earlier.key)
-        and (keys.has(earlier.key)
-          or (first_cuts[earlier.key] == earlier.short and owners[earlier.short] == earlier.key))
+    invariant every earlier in pairs[..index] {
+      first_rights.has(earlier.0) and (found.has(earlier.0) or first_rights[earlier.0] == earlier.1)
     }
 
-    invariant every key in keys {
-      any first in all {
-        first.key == key and any other in all { clashes(first, other) }
-      }
+    invariant every key in found {
+      first_rights.has(key)
+        and any other in pairs { other.0 == key and other.1 != first_rights[key] }
     }
 
-    first_cut = first_cuts.get_or_insert(one.key, one.short)
-    if first_cut != one.short or owners[one.short] is none { keys.add(one.key) }
+    if first_rights.get_or_insert(left, right) != right { found.add(left) }
   }
 
-  keys
-}
-
-// Says which key has each reading, whole or cut. It's none if several keys do.
-fn owners_of_readings(all: [Readings]) -> Map<Text, Text?> {
-  claim every one in all {
-    is_held(result, one.whole, one.key) and is_held(result, one.short, one.key)
-  }
-
-  claim every reading, owner in result {
-    every key: Text {
-      owner == key or any other in all {
-        other.key != key and (other.whole == reading or other.short == reading)
-      }
-    }
-  }
-
-  var owners = Map<Text, Text?>()
-  for one in all {
-    add_owner(edit owners, one.whole, one.key)
-    add_owner(edit owners, one.short, one.key)
-  }
-
-  owners
-}
-
-fn add_owner(edit owners: Map<Text, Text?>, reading: Text, key: Text) {
-  edit owner = owners.get_or_insert(reading, key)
-  if owner != key { owner = none }
-}
-
-spec fn is_held(owners: Map<Text, Text?>, reading: Text, key: Text) -> Bool {
-  owners.has(reading) and (owners[reading] is none or owners[reading] == key)
+  found
 }
