@@ -10,7 +10,14 @@ pub fn tidy_name(text: Str) -> Text {
   name
 }
 
-pub fn normalized(text: Str) -> Text { unicode.nfc(unicode.words(text).join(" ")) }
+pub fn normalized(text: Str) -> Text {
+  unicode.nfc(if has_tidy_spaces(text) { text } else { unicode.words(text).join(" ") })
+}
+
+// Most names do, and so needn't be split into words each time that they're compared.
+fn has_tidy_spaces(text: Str) -> Bool {
+  text.split(' ').all(word => not word.is_empty() and not word.chars.any(c => c.is_space()))
+}
 
 // Two names are the same if their keys are. A key is the normalized name, without the invisible
 // characters that pasted text often has. `text` needn't be tidy, or a valid name.
